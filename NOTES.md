@@ -1,0 +1,24 @@
+# Notes
+
+## Open questions about the spec
+- **What do subjects decide?** The spec gives no rule for them, so they hold nothing back. They're
+  for finding the actions that affect something, and for showing what a cancellation touches. If
+  actions on one subject went in order, "restore this file" would wait behind "empty the trash".
+  A caller who wants an order says so with `relies_on`.
+- **Who has to approve an early release?** Every approver that was named when the action was
+  submitted. With none named, it can't go early.
+- **Who may edit, object or cancel?** Anyone whom the calling program lets. The package takes its
+  word for who a party is.
+- **When is it too late?** Once the action has been released, and not as soon as its period is over.
+- **Can an edit change the delay or the approvers?** No, since that would be an early release that
+  nobody approved.
+
+## Rules that always hold
+1. Nothing takes effect before its period is over, unless all of its approvers agreed.
+2. Nothing takes effect while someone objects to it.
+3. Nothing takes effect before the actions that it relies on.
+4. An edit restarts the period, and no approval of the earlier version counts.
+5. A cancellation takes the action and all that relies on it, just as previewed, or else says that
+   it's too late and changes nothing.
+6. Nothing takes effect twice, or after it was canceled.
+7. Nothing is lost: an action that has matured, and that nothing holds back, is released.
