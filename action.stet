@@ -3,16 +3,21 @@
 // Names an action in the queue that it was submitted to. Ids rise from 1, and are never reused.
 pub type Id = distinct Int
 
+// The calling program's name for a person or a role. Names are compared byte for byte.
+pub type Party = Text
+
 // What an action does.
 pub data Draft<T: Owned> { payload: T }
 
 // Why a call was refused. A refused call changes nothing.
-pub type Refusal = negative_delay
+pub type Refusal = negative_delay | unknown(Id) | too_late(Id)
 
 pub Refusal is Shown {
   fn text(self) -> Text {
     match self {
       :negative_delay => "a delay can't be negative"
+      :unknown(id) => "there's no action {Int(id)}"
+      :too_late(id) => "it's too late, since action {Int(id)} has been released"
     }
   }
 }
@@ -22,9 +27,23 @@ pub type Action<T: Owned> {
   pub readonly draft: Draft<T>,
   pub readonly delay: Duration,
   pub readonly period_ends: Moment,
+  pub readonly objections: Map<Party, Text> = Map(),  // Each open objection's reason.
 }
 
 internal fn Action.new(id: Id, take draft: Draft<T>, delay: Duration, now: Moment) -> Action<T> {
   if delay < 0s { fail Refusal.negative_delay }
   Action { id, draft, delay, period_ends: now + delay }
+}
+
+// Returns the time from which this action may go, unless another holds it back. It's none while
+// there's an objection.
+internal fn Action.ready_at(self) -> Moment? {
+  if not @objections.is_empty() { return none }
+  @period_ends
+}
+
+internal fn Action.object(edit self, party: Str, reason: Str) { @objections[party] = reason }
+
+internal fn Action.withdraw_objection(edit self, party: Str) -> Bool {
+  @objections.swap_remove(party) is not none
 }

@@ -9,6 +9,7 @@ import ./action as actions
 import ./schedule as schedules { Schedule }
 
 pub type Id = actions.Id
+pub type Party = actions.Party
 pub type Draft<T: Owned> = actions.Draft<T>
 pub type Action<T: Owned> = actions.Action<T>
 pub type Refusal = actions.Refusal
@@ -41,9 +42,25 @@ pub fn Queue.submit(edit self, take draft: Draft<T>, delay: Duration, now: Momen
   id = Id(@submitted + 1)
   action = Action.new(id, draft, delay, now)
   @submitted += 1
-  @schedule.set_time(id, action.period_ends)
+  @schedule.set_time(id, action.ready_at())
   @actions[id] = action
   id
+}
+
+// Holds an action back until this party withdraws. Its period keeps running. If the party already
+// objects, this replaces their reason.
+pub fn Queue.object(edit self, id: Id, party: Str, reason: Str) fails Refusal {
+  @check_waiting(id)
+  @actions[id].object(party, reason)
+  @schedule.set_time(id, @actions[id].ready_at())
+}
+
+// Withdraws this party's objection and nobody else's. Returns whether they had one.
+pub fn Queue.withdraw_objection(edit self, id: Id, party: Str) -> Bool fails Refusal {
+  @check_waiting(id)
+  had_objected = @actions[id].withdraw_objection(party)
+  @schedule.set_time(id, @actions[id].ready_at())
+  had_objected
 }
 
 // Says which action goes next and when, if nothing changes. Set a timer by it after each change.
@@ -62,4 +79,12 @@ pub fn Queue.release(edit self, now: Moment) -> List<Action<T>> {
   var released = List<Action<T>>()
   while @release_next(now) is some(action) { released.push(action) }
   released
+}
+
+fn Queue.check_waiting(self, id: Id) fails Refusal {
+  status = @status(id) else fail :unknown(id)
+  match status {
+    :waiting => {}
+    :released => fail :too_late(id)
+  }
 }
