@@ -10,7 +10,7 @@ pub type Party = Text
 pub data Draft<T: Owned> { payload: T }
 
 // Why a call was refused. A refused call changes nothing.
-pub type Refusal = negative_delay | unknown(Id) | too_late(Id)
+pub type Refusal = negative_delay | unknown(Id) | too_late(Id) | not_an_approver
 
 pub Refusal is Shown {
   fn text(self) -> Text {
@@ -18,6 +18,7 @@ pub Refusal is Shown {
       :negative_delay => "a delay can't be negative"
       :unknown(id) => "there's no action {Int(id)}"
       :too_late(id) => "it's too late, since action {Int(id)} has been released"
+      :not_an_approver => "that party isn't one of the action's approvers"
     }
   }
 }
@@ -26,24 +27,39 @@ pub type Action<T: Owned> {
   pub readonly id: Id,
   pub readonly draft: Draft<T>,
   pub readonly delay: Duration,
+  pub readonly approvers: Set<Party>,
   pub readonly period_ends: Moment,
   pub readonly objections: Map<Party, Text> = Map(),  // Each open objection's reason.
+  pub readonly approvals: Set<Party> = Set(),
+  pub readonly approved_at: Moment? = none,  // When the last of the approvers agreed.
 }
 
-internal fn Action.new(id: Id, take draft: Draft<T>, delay: Duration, now: Moment) -> Action<T> {
+internal fn Action.new(
+  id: Id,
+  take draft: Draft<T>,
+  delay: Duration,
+  approvers: [Party],
+  now: Moment,
+) -> Action<T> {
   if delay < 0s { fail Refusal.negative_delay }
-  Action { id, draft, delay, period_ends: now + delay }
+  Action { id, draft, delay, approvers: Set.of(approvers), period_ends: now + delay }
 }
 
 // Returns the time from which this action may go, unless another holds it back. It's none while
 // there's an objection.
 internal fn Action.ready_at(self) -> Moment? {
   if not @objections.is_empty() { return none }
-  @period_ends
+  if @approved_at is some(approved_at) { min(approved_at, @period_ends) } else { @period_ends }
 }
 
 internal fn Action.object(edit self, party: Str, reason: Str) { @objections[party] = reason }
 
 internal fn Action.withdraw_objection(edit self, party: Str) -> Bool {
   @objections.swap_remove(party) is not none
+}
+
+internal fn Action.approve(edit self, party: Str, now: Moment) {
+  if not @approvers.has(party) { fail Refusal.not_an_approver }
+  @approvals.add(party)
+  if @approved_at is none and @approvals.has_all(@approvers) { @approved_at = now }
 }

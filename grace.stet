@@ -36,11 +36,17 @@ pub fn Queue.get(self, id: Id) -> read Action<T>? { @actions.get(id) }
 // Returns the actions that are waiting, in the order that they were submitted.
 pub fn Queue.waiting(self) -> List<Id> { @actions.keys().sorted() }
 
-// Adds an action, whose period starts now.
-pub fn Queue.submit(edit self, take draft: Draft<T>, delay: Duration, now: Moment) -> Id
-    fails Refusal {
+// Adds an action, whose period starts now. It can go early only if it has approvers, and all of
+// them agree.
+pub fn Queue.submit(
+  edit self,
+  take draft: Draft<T>,
+  delay: Duration,
+  now: Moment,
+  approvers: [Party] = [],
+) -> Id fails Refusal {
   id = Id(@submitted + 1)
-  action = Action.new(id, draft, delay, now)
+  action = Action.new(id, draft, delay, approvers, now)
   @submitted += 1
   @schedule.set_time(id, action.ready_at())
   @actions[id] = action
@@ -61,6 +67,14 @@ pub fn Queue.withdraw_objection(edit self, id: Id, party: Str) -> Bool fails Ref
   had_objected = @actions[id].withdraw_objection(party)
   @schedule.set_time(id, @actions[id].ready_at())
   had_objected
+}
+
+// Records that this party agrees to an early release. Once all the approvers have, the rest of the
+// period is waived. Anything else that holds the action back still does.
+pub fn Queue.approve(edit self, id: Id, party: Str, now: Moment) fails Refusal {
+  @check_waiting(id)
+  @actions[id].approve(party, now)
+  @schedule.set_time(id, @actions[id].ready_at())
 }
 
 // Says which action goes next and when, if nothing changes. Set a timer by it after each change.
