@@ -6,11 +6,19 @@ pub type Id = distinct Int
 // The calling program's name for a person or a role. Names are compared byte for byte.
 pub type Party = Text
 
-// What an action does.
+// Counts an action's versions, so that an approval can say which one it's for.
+pub type Revision = Int where it >= 1
+
+// What an action does. This is the part that an edit replaces.
 pub data Draft<T: Owned> { payload: T }
 
 // Why a call was refused. A refused call changes nothing.
-pub type Refusal = negative_delay | unknown(Id) | too_late(Id) | not_an_approver
+pub type Refusal =
+  | negative_delay
+  | unknown(Id)
+  | too_late(Id)
+  | not_an_approver
+  | wrong_revision(current: Revision)
 
 pub Refusal is Shown {
   fn text(self) -> Text {
@@ -19,6 +27,7 @@ pub Refusal is Shown {
       :unknown(id) => "there's no action {Int(id)}"
       :too_late(id) => "it's too late, since action {Int(id)} has been released"
       :not_an_approver => "that party isn't one of the action's approvers"
+      :wrong_revision(current) => "the approval isn't for the action's current revision, {current}"
     }
   }
 }
@@ -26,6 +35,7 @@ pub Refusal is Shown {
 pub type Action<T: Owned> {
   pub readonly id: Id,
   pub readonly draft: Draft<T>,
+  pub readonly revision: Revision = 1,
   pub readonly delay: Duration,
   pub readonly approvers: Set<Party>,
   pub readonly period_ends: Moment,
@@ -58,8 +68,19 @@ internal fn Action.withdraw_objection(edit self, party: Str) -> Bool {
   @objections.swap_remove(party) is not none
 }
 
-internal fn Action.approve(edit self, party: Str, now: Moment) {
+internal fn Action.approve(edit self, party: Str, revision: Int, now: Moment) {
   if not @approvers.has(party) { fail Refusal.not_an_approver }
+  if revision != @revision { fail Refusal.wrong_revision(@revision) }
   @approvals.add(party)
   if @approved_at is none and @approvals.has_all(@approvers) { @approved_at = now }
+}
+
+internal fn Action.revise(edit self, take draft: Draft<T>, now: Moment) {
+  @draft = draft
+  @revision += 1
+
+  // If the clock has been set back, an edit still mustn't bring the release forward.
+  @period_ends = max(@period_ends, now + @delay)
+  @approvals.clear()
+  @approved_at = none
 }

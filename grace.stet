@@ -8,6 +8,8 @@ pub module
 import ./action as actions
 import ./schedule as schedules { Schedule }
 
+pub type Revision = actions.Revision
+
 pub type Id = actions.Id
 pub type Party = actions.Party
 pub type Draft<T: Owned> = actions.Draft<T>
@@ -53,6 +55,13 @@ pub fn Queue.submit(
   id
 }
 
+// Edits an action, which restarts its period and clears its approvals. Its objections stay open.
+pub fn Queue.revise(edit self, id: Id, take draft: Draft<T>, now: Moment) fails Refusal {
+  @check_waiting(id)
+  @actions[id].revise(draft, now)
+  @schedule.set_time(id, @actions[id].ready_at())
+}
+
 // Holds an action back until this party withdraws. Its period keeps running. If the party already
 // objects, this replaces their reason.
 pub fn Queue.object(edit self, id: Id, party: Str, reason: Str) fails Refusal {
@@ -71,9 +80,11 @@ pub fn Queue.withdraw_objection(edit self, id: Id, party: Str) -> Bool fails Ref
 
 // Records that this party agrees to an early release. Once all the approvers have, the rest of the
 // period is waived. Anything else that holds the action back still does.
-pub fn Queue.approve(edit self, id: Id, party: Str, now: Moment) fails Refusal {
+//
+// Pass the revision that the party was shown, so that they can't approve an edit they haven't seen.
+pub fn Queue.approve(edit self, id: Id, party: Str, revision: Int, now: Moment) fails Refusal {
   @check_waiting(id)
-  @actions[id].approve(party, now)
+  @actions[id].approve(party, revision, now)
   @schedule.set_time(id, @actions[id].ready_at())
 }
 

@@ -8,15 +8,15 @@ fn add_for_two(edit queue: Queue<Text>) -> Id {
 test "an action goes early once all its approvers agree" {
   var queue = Queue<Text>.new()
   change = add_for_two(edit queue)
-  queue.approve(change, "ann", at(1s))
-  queue.approve(change, "ann", at(2s))
+  queue.approve(change, "ann", 1, at(1s))
+  queue.approve(change, "ann", 1, at(2s))
   expect released(edit queue, 3s) == []
 
-  queue.approve(change, "bo", at(4s))
-  queue.approve(change, "bo", at(5s))
+  queue.approve(change, "bo", 1, at(4s))
+  queue.approve(change, "bo", 1, at(5s))
   expect queue.upcoming() == Upcoming { id: change, at: at(4s) }
   expect released(edit queue, 5s) == ["change"]
-  expect queue.approve(change, "bo", at(6s)) fails :too_late(_)
+  expect queue.approve(change, "bo", 1, at(6s)) fails :too_late(_)
 }
 
 test "an action needs no approval once its period is over" {
@@ -28,7 +28,7 @@ test "an action needs no approval once its period is over" {
 test "a late approval doesn't put an action off" {
   var queue = Queue<Text>.new()
   change = add_for_two(edit queue)
-  for party in ["ann", "bo"] { queue.approve(change, party, at(2h)) }
+  for party in ["ann", "bo"] { queue.approve(change, party, 1, at(2h)) }
   expect queue.upcoming() == Upcoming { id: change, at: at(1h) }
 }
 
@@ -36,8 +36,8 @@ test "only a named approver can approve" {
   var queue = Queue<Text>.new()
   change = add_for_two(edit queue)
   send = add(edit queue, "send", 1h)
-  expect queue.approve(change, "cy", at(1s)) fails :not_an_approver
-  expect queue.approve(send, "ann", at(1s)) fails :not_an_approver
+  expect queue.approve(change, "cy", 1, at(1s)) fails :not_an_approver
+  expect queue.approve(send, "ann", 1, at(1s)) fails :not_an_approver
   expect released(edit queue, 2s) == []
 }
 
@@ -46,7 +46,7 @@ test "approvals don't override an objection, even the approver's own" {
   change = add_for_two(edit queue)
   objector = each("ann", "cy")
   queue.object(change, objector, "wait")
-  for party in ["ann", "bo"] { queue.approve(change, party, at(1s)) }
+  for party in ["ann", "bo"] { queue.approve(change, party, 1, at(1s)) }
   expect released(edit queue, 2s) == []
   expect queue.withdraw_objection(change, objector)
   expect released(edit queue, 2s) == ["change"]
