@@ -10,13 +10,17 @@ pub type Party = Text
 pub type Revision = Int where it >= 1
 
 // What an action does. This is the part that an edit replaces.
-pub data Draft<T: Owned> { payload: T }
+pub data Draft<T: Owned> {
+  payload: T,
+  relies_on: List<Id> = [],  // Each of these has to be released first.
+}
 
 // Why a call was refused. A refused call changes nothing.
 pub type Refusal =
   | negative_delay
   | unknown(Id)
   | too_late(Id)
+  | circular(Id)
   | not_an_approver
   | wrong_revision(current: Revision)
 
@@ -26,6 +30,7 @@ pub Refusal is Shown {
       :negative_delay => "a delay can't be negative"
       :unknown(id) => "there's no action {Int(id)}"
       :too_late(id) => "it's too late, since action {Int(id)} has been released"
+      :circular(id) => "relying on action {Int(id)} would make the action wait for itself"
       :not_an_approver => "that party isn't one of the action's approvers"
       :wrong_revision(current) => "the approval isn't for the action's current revision, {current}"
     }

@@ -47,9 +47,11 @@ pub fn Queue.submit(
   now: Moment,
   approvers: [Party] = [],
 ) -> Id fails Refusal {
+  prerequisites = @still_waiting(draft.relies_on)
   id = Id(@submitted + 1)
   action = Action.new(id, draft, delay, approvers, now)
   @submitted += 1
+  @schedule.set_prerequisites(id, prerequisites)
   @schedule.set_time(id, action.ready_at())
   @actions[id] = action
   id
@@ -58,7 +60,10 @@ pub fn Queue.submit(
 // Edits an action, which restarts its period and clears its approvals. Its objections stay open.
 pub fn Queue.revise(edit self, id: Id, take draft: Draft<T>, now: Moment) fails Refusal {
   @check_waiting(id)
+  prerequisites = @still_waiting(draft.relies_on)
+  @check_no_cycle(id, prerequisites)
   @actions[id].revise(draft, now)
+  @schedule.set_prerequisites(id, prerequisites)
   @schedule.set_time(id, @actions[id].ready_at())
 }
 
@@ -95,7 +100,7 @@ pub fn Queue.upcoming(self) -> Upcoming? { @schedule.first() }
 pub fn Queue.release_next(edit self, now: Moment) -> Action<T>? {
   Upcoming { id, at } = try @upcoming()
   if now < at { return none }
-  @schedule.set_time(id, none)
+  @schedule.remove(id)
   @actions.swap_remove(id) else panic("only a waiting action is scheduled")
 }
 
@@ -112,4 +117,25 @@ fn Queue.check_waiting(self, id: Id) fails Refusal {
     :waiting => {}
     :released => fail :too_late(id)
   }
+}
+
+// Checks that a draft may rely on these actions, and returns those that it has to wait for.
+fn Queue.still_waiting(self, relies_on: [Id]) -> List<Id> fails Refusal {
+  var waiting = List<Id>()
+  for id in relies_on {
+    status = @status(id) else fail :unknown(id)
+    match status {
+      :waiting => waiting.push(id)
+      :released => {}
+    }
+  }
+
+  waiting
+}
+
+fn Queue.check_no_cycle(self, id: Id, prerequisites: [Id]) fails Refusal {
+  // Only a new link can close a cycle, so most edits need no search.
+  if prerequisites.all(other => @schedule.waits_for(id, other)) { return }
+  behind = Set.of(@schedule.with_dependents(id))
+  if prerequisites.first_where(other => behind.has(other)) is some(other) { fail :circular(other) }
 }

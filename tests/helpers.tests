@@ -4,8 +4,8 @@ import grace { Draft, Id, Queue }
 pub fn at(elapsed: Duration) -> Moment { Moment.epoch() + elapsed }
 
 // Submits an action at the test's start.
-pub fn add(edit queue: Queue<Text>, payload: Str, delay: Duration) -> Id {
-  queue.submit(Draft { payload }, delay, at(0s))
+pub fn add(edit queue: Queue<Text>, payload: Str, delay: Duration, relies_on: [Id] = []) -> Id {
+  queue.submit(Draft { payload, relies_on }, delay, at(0s))
 }
 
 // Releases all that can go, and returns the payloads.

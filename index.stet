@@ -1,0 +1,26 @@
+// Files ids under keys, with any number of ids for each key.
+
+import ./action { Id }
+
+// A key is dropped with its last id, so that finished actions leave nothing behind.
+pub type Index<K: Key + Copy + Owned> { groups: Map<K, Set<Id>> }
+
+pub fn Index.new() -> Index<K> { Index { groups: Map() } }
+
+pub fn Index.has(self, key: K, id: Id) -> Bool { @groups.get(key) is some(group) and group.has(id) }
+
+pub fn Index.has_key(self, key: K) -> Bool { @groups.has(key) }
+
+// Returns a key's ids in rising order.
+pub fn Index.ids(self, key: K) -> List<Id> {
+  group = @groups.get(key) else return []
+  group.keys().sorted()
+}
+
+pub fn Index.add(edit self, key: K, id: Id) { @groups.get_or_insert(key, Set()).add(id) }
+
+pub fn Index.remove(edit self, key: K, id: Id) {
+  edit group = @groups.get(key) else return
+  group.swap_remove(id)
+  if group.is_empty() { @groups.swap_remove(key) }
+}
