@@ -20,6 +20,7 @@ pub type Refusal =
   | negative_delay
   | unknown(Id)
   | too_late(Id)
+  | canceled(Id)
   | circular(Id)
   | not_an_approver
   | wrong_revision(current: Revision)
@@ -30,6 +31,7 @@ pub Refusal is Shown {
       :negative_delay => "a delay can't be negative"
       :unknown(id) => "there's no action {Int(id)}"
       :too_late(id) => "it's too late, since action {Int(id)} has been released"
+      :canceled(id) => "action {Int(id)} has been canceled"
       :circular(id) => "relying on action {Int(id)} would make the action wait for itself"
       :not_an_approver => "that party isn't one of the action's approvers"
       :wrong_revision(current) => "the approval isn't for the action's current revision, {current}"

@@ -17,19 +17,29 @@ pub type Action<T: Owned> = actions.Action<T>
 pub type Refusal = actions.Refusal
 pub type Upcoming = schedules.Upcoming
 
-pub type Status = waiting | released
+pub type Status = waiting | released | canceled
+
+// What a cancellation would take with it.
+pub data Preview {
+  actions: List<Id>,  // The action itself, and then its dependents, nearest first.
+}
 
 // T is the payload, which tells the caller what to do when an action is released.
-pub type Queue<T: Owned> { submitted: Size, actions: Map<Id, Action<T>>, schedule: Schedule }
+pub type Queue<T: Owned> {
+  submitted: Size,
+  actions: Map<Id, Action<T>>,  // Only those that are waiting.
+  canceled: Set<Id>,            // Any other id that has been given out was released.
+  schedule: Schedule,
+}
 
 pub fn Queue.new() -> Queue<T> {
-  Queue { submitted: 0, actions: Map(), schedule: Schedule.new() }
+  Queue { submitted: 0, actions: Map(), canceled: Set(), schedule: Schedule.new() }
 }
 
 // Returns none for an id that this queue hasn't given out.
 pub fn Queue.status(self, id: Id) -> Status? {
   if not 1 <= Int(id) <= @submitted { return none }
-  if @actions.has(id) { :waiting } else { :released }
+  if @actions.has(id) { :waiting } else if @canceled.has(id) { :canceled } else { :released }
 }
 
 // Returns an action for as long as it waits.
@@ -93,6 +103,24 @@ pub fn Queue.approve(edit self, id: Id, party: Str, revision: Int, now: Moment) 
   @schedule.set_time(id, @actions[id].ready_at())
 }
 
+// Says what `cancel` would take if it were called now, or fails as it would.
+pub fn Queue.preview_cancel(self, id: Id) -> Preview fails Refusal {
+  Preview { actions: @taken_with(id) }
+}
+
+// Cancels an action and all that rely on it, directly or through others, and returns them. It's
+// only too late once the action has been released. Canceling again succeeds, and returns nothing.
+pub fn Queue.cancel(edit self, id: Id) -> List<Action<T>> fails Refusal {
+  var canceled = List<Action<T>>()
+  for taken in @taken_with(id) {
+    @schedule.remove(taken)
+    @canceled.add(taken)
+    canceled.push(@actions.swap_remove(taken) else panic("only a waiting action is scheduled"))
+  }
+
+  canceled
+}
+
 // Says which action goes next and when, if nothing changes. Set a timer by it after each change.
 pub fn Queue.upcoming(self) -> Upcoming? { @schedule.first() }
 
@@ -116,7 +144,15 @@ fn Queue.check_waiting(self, id: Id) fails Refusal {
   match status {
     :waiting => {}
     :released => fail :too_late(id)
+    :canceled => fail :canceled(id)
   }
+}
+
+// A waiting action's dependents can't have been released, so it's never too late for just some.
+fn Queue.taken_with(self, id: Id) -> List<Id> fails Refusal {
+  if @canceled.has(id) { return [] }
+  @check_waiting(id)
+  @schedule.with_dependents(id)
 }
 
 // Checks that a draft may rely on these actions, and returns those that it has to wait for.
@@ -127,6 +163,7 @@ fn Queue.still_waiting(self, relies_on: [Id]) -> List<Id> fails Refusal {
     match status {
       :waiting => waiting.push(id)
       :released => {}
+      :canceled => fail :canceled(id)
     }
   }
 
