@@ -6,12 +6,16 @@ pub type Id = distinct Int
 // The calling program's name for a person or a role. Names are compared byte for byte.
 pub type Party = Text
 
+// The calling program's name for something that an action affects, such as "folder/trash".
+pub type Subject = Text
+
 // Counts an action's versions, so that an approval can say which one it's for.
 pub type Revision = Int where it >= 1
 
 // What an action does. This is the part that an edit replaces.
 pub data Draft<T: Owned> {
   payload: T,
+  subjects: List<Subject> = [],
   relies_on: List<Id> = [],  // Each of these has to be released first.
 }
 

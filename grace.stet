@@ -6,12 +6,14 @@
 pub module
 
 import ./action as actions
+import ./index { Index }
 import ./schedule as schedules { Schedule }
 
 pub type Revision = actions.Revision
 
 pub type Id = actions.Id
 pub type Party = actions.Party
+pub type Subject = actions.Subject
 pub type Draft<T: Owned> = actions.Draft<T>
 pub type Action<T: Owned> = actions.Action<T>
 pub type Refusal = actions.Refusal
@@ -21,7 +23,8 @@ pub type Status = waiting | released | canceled
 
 // What a cancellation would take with it.
 pub data Preview {
-  actions: List<Id>,  // The action itself, and then its dependents, nearest first.
+  actions: List<Id>,        // The action itself, and then its dependents, nearest first.
+  subjects: List<Subject>,  // What those actions affect, in the same order and without repeats.
 }
 
 // T is the payload, which tells the caller what to do when an action is released.
@@ -30,10 +33,17 @@ pub type Queue<T: Owned> {
   actions: Map<Id, Action<T>>,  // Only those that are waiting.
   canceled: Set<Id>,            // Any other id that has been given out was released.
   schedule: Schedule,
+  by_subject: Index<Subject>,
 }
 
 pub fn Queue.new() -> Queue<T> {
-  Queue { submitted: 0, actions: Map(), canceled: Set(), schedule: Schedule.new() }
+  Queue {
+    submitted: 0,
+    actions: Map(),
+    canceled: Set(),
+    schedule: Schedule.new(),
+    by_subject: Index.new(),
+  }
 }
 
 // Returns none for an id that this queue hasn't given out.
@@ -47,6 +57,9 @@ pub fn Queue.get(self, id: Id) -> read Action<T>? { @actions.get(id) }
 
 // Returns the actions that are waiting, in the order that they were submitted.
 pub fn Queue.waiting(self) -> List<Id> { @actions.keys().sorted() }
+
+// Returns the waiting actions that affect a subject, in the order that they were submitted.
+pub fn Queue.affecting(self, subject: Str) -> List<Id> { @by_subject.ids(subject) }
 
 // Adds an action, whose period starts now. It can go early only if it has approvers, and all of
 // them agree.
@@ -63,6 +76,7 @@ pub fn Queue.submit(
   @submitted += 1
   @schedule.set_prerequisites(id, prerequisites)
   @schedule.set_time(id, action.ready_at())
+  @by_subject.add_all(action.draft.subjects, id)
   @actions[id] = action
   id
 }
@@ -72,6 +86,8 @@ pub fn Queue.revise(edit self, id: Id, take draft: Draft<T>, now: Moment) fails 
   @check_waiting(id)
   prerequisites = @still_waiting(draft.relies_on)
   @check_no_cycle(id, prerequisites)
+  @by_subject.remove_all(@actions[id].draft.subjects, id)
+  @by_subject.add_all(draft.subjects, id)
   @actions[id].revise(draft, now)
   @schedule.set_prerequisites(id, prerequisites)
   @schedule.set_time(id, @actions[id].ready_at())
@@ -105,7 +121,10 @@ pub fn Queue.approve(edit self, id: Id, party: Str, revision: Int, now: Moment) 
 
 // Says what `cancel` would take if it were called now, or fails as it would.
 pub fn Queue.preview_cancel(self, id: Id) -> Preview fails Refusal {
-  Preview { actions: @taken_with(id) }
+  taken = @taken_with(id)
+  var subjects = Set<Subject>()
+  for each in taken { subjects.extend(@actions[each].draft.subjects) }
+  Preview { actions: taken, subjects: subjects.into_list() }
 }
 
 // Cancels an action and all that rely on it, directly or through others, and returns them. It's
@@ -113,9 +132,8 @@ pub fn Queue.preview_cancel(self, id: Id) -> Preview fails Refusal {
 pub fn Queue.cancel(edit self, id: Id) -> List<Action<T>> fails Refusal {
   var canceled = List<Action<T>>()
   for taken in @taken_with(id) {
-    @schedule.remove(taken)
+    canceled.push(@remove(taken))
     @canceled.add(taken)
-    canceled.push(@actions.swap_remove(taken) else panic("only a waiting action is scheduled"))
   }
 
   canceled
@@ -128,8 +146,7 @@ pub fn Queue.upcoming(self) -> Upcoming? { @schedule.first() }
 pub fn Queue.release_next(edit self, now: Moment) -> Action<T>? {
   Upcoming { id, at } = try @upcoming()
   if now < at { return none }
-  @schedule.remove(id)
-  @actions.swap_remove(id) else panic("only a waiting action is scheduled")
+  @remove(id)
 }
 
 // Releases every action that can go now, in the order in which to carry them out.
@@ -137,6 +154,13 @@ pub fn Queue.release(edit self, now: Moment) -> List<Action<T>> {
   var released = List<Action<T>>()
   while @release_next(now) is some(action) { released.push(action) }
   released
+}
+
+fn Queue.remove(edit self, id: Id) -> Action<T> {
+  action = @actions.swap_remove(id) else panic("only a waiting action is scheduled")
+  @schedule.remove(id)
+  @by_subject.remove_all(action.draft.subjects, id)
+  action
 }
 
 fn Queue.check_waiting(self, id: Id) fails Refusal {

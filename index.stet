@@ -24,3 +24,11 @@ pub fn Index.remove(edit self, key: K, id: Id) {
   group.swap_remove(id)
   if group.is_empty() { @groups.swap_remove(key) }
 }
+
+pub fn Index.add_all(edit self, keys: [K], id: Id) {
+  for key in keys { @add(key, id) }
+}
+
+pub fn Index.remove_all(edit self, keys: [K], id: Id) {
+  for key in keys { @remove(key, id) }
+}
