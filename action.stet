@@ -1,5 +1,9 @@
 // One action, and the rules that depend on no other action.
 
+import bytes { Bytes }
+import json { Json }
+import time
+
 // Names an action in the queue that it was submitted to. Ids rise from 1, and are never reused.
 pub type Id = distinct Int
 
@@ -43,17 +47,21 @@ pub Refusal is Shown {
   }
 }
 
+// No field has a default, or a saved action that had lost its objections would read as having none.
 pub type Action<T: Owned> {
   pub readonly id: Id,
   pub readonly draft: Draft<T>,
-  pub readonly revision: Revision = 1,
-  pub readonly delay: Duration,
+  pub readonly revision: Revision,
+  pub readonly delay: time.Seconds,
   pub readonly approvers: Set<Party>,
   pub readonly period_ends: Moment,
-  pub readonly objections: Map<Party, Text> = Map(),  // Each open objection's reason.
-  pub readonly approvals: Set<Party> = Set(),
-  pub readonly approved_at: Moment? = none,  // When the last of the approvers agreed.
+  pub readonly objections: Map<Party, Text>,  // Each open objection's reason.
+  pub readonly approvals: Set<Party>,
+  pub readonly approved_at: Moment?,  // When the last of the approvers agreed.
 }
+
+pub Action<T: Json + Owned> is Json
+pub Action<T: Bytes<For> + Owned> is Bytes
 
 internal fn Action.new(
   id: Id,
@@ -63,7 +71,17 @@ internal fn Action.new(
   now: Moment,
 ) -> Action<T> {
   if delay < 0s { fail Refusal.negative_delay }
-  Action { id, draft, delay, approvers: Set.of(approvers), period_ends: now + delay }
+  Action {
+    id,
+    draft,
+    revision: 1,
+    delay,
+    approvers: Set.of(approvers),
+    period_ends: now + delay,
+    objections: Map(),
+    approvals: Set(),
+    approved_at: none,
+  }
 }
 
 // Returns the time from which this action may go, unless another holds it back. It's none while

@@ -5,6 +5,8 @@
 
 pub module
 
+part saving
+
 import ./action as actions
 import ./index { Index }
 import ./schedule as schedules { Schedule }
@@ -74,10 +76,7 @@ pub fn Queue.submit(
   id = Id(@submitted + 1)
   action = Action.new(id, draft, delay, approvers, now)
   @submitted += 1
-  @schedule.set_prerequisites(id, prerequisites)
-  @schedule.set_time(id, action.ready_at())
-  @by_subject.add_all(action.draft.subjects, id)
-  @actions[id] = action
+  @insert(action, prerequisites)
   id
 }
 
@@ -154,6 +153,14 @@ pub fn Queue.release(edit self, now: Moment) -> List<Action<T>> {
   var released = List<Action<T>>()
   while @release_next(now) is some(action) { released.push(action) }
   released
+}
+
+fn Queue.insert(edit self, take action: Action<T>, prerequisites: [Id]) {
+  id = action.id
+  @schedule.set_prerequisites(id, prerequisites)
+  @schedule.set_time(id, action.ready_at())
+  @by_subject.add_all(action.draft.subjects, id)
+  @actions[id] = action
 }
 
 fn Queue.remove(edit self, id: Id) -> Action<T> {

@@ -67,6 +67,7 @@ type Step =
   | cancel(Id)
   | release_next
   | release
+  | restart
 
 // Takes a step, and returns the actions that it made, changed or canceled.
 fn Model.apply(edit self, step: Step, now: Moment) -> List<Id> {
@@ -107,6 +108,7 @@ fn Model.apply(edit self, step: Step, now: Moment) -> List<Id> {
       return taken
     }
     :release_next | :release => {}  // The model doesn't choose an order. See follow_releases.
+    :restart => {}
   }
 
   []
@@ -143,6 +145,7 @@ fn apply(edit queue: Queue<Int>, edit model: Model, step: Step, now: Moment) -> 
       model.follow_releases(queue.release(now), now)
       expect model.ready(now) == []
     }
+    :restart => queue = Queue.restore(queue.save()) catch damaged { panic("{damaged}") }
   }
 
   []
@@ -171,7 +174,7 @@ fn some_step(edit rng: random.Rng, model: Model) -> Step {
     relies_on: List.filled_by(rng.below(3), _ => some_id(edit rng, model)),
   }
 
-  match rng.below(20) {
+  match rng.below(21) {
     0..=4 => :submit(draft, 1s * (rng.below(30) - 1), some_names(edit rng))
     5..=7 => :revise(id, draft)
     8..=9 => :object(id, some_name(edit rng))
@@ -179,7 +182,8 @@ fn some_step(edit rng: random.Rng, model: Model) -> Step {
     13..=16 => :approve(id, some_name(edit rng), 1 + rng.below(2))
     17 => :cancel(id)
     18 => :release_next
-    else => :release
+    19 => :release
+    else => :restart
   }
 }
 

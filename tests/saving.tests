@@ -1,0 +1,73 @@
+import bytes
+import grace { Damaged, Draft, Id, Queue, Saved }
+import json
+import ./helpers { add, at, released }
+
+fn from_json(text: Str) -> Queue<Text> { Queue.restore(json.decode<Saved<Text>>(text)) }
+
+// Later versions of the package have to go on reading this.
+const saved_json = `{"submitted":4,"waiting":[`
+  + `{"id":3,"draft":{"payload":"purge","subjects":["trash"],"relies_on":[4]},"revision":2,`
+  + `"delay":3600,"approvers":["ann"],"period_ends":"1970-01-01T01:00:01.000Z","objections":{},`
+  + `"approvals":["ann"],"approved_at":"1970-01-01T00:00:02.000Z"},`
+  + `{"id":4,"draft":{"payload":"backup","subjects":[],"relies_on":[1]},"revision":1,`
+  + `"delay":1.5,"approvers":[],"period_ends":"1970-01-01T00:00:01.500Z",`
+  + `"objections":{"bo":"wrong disk"},"approvals":[]}`
+  + `],"canceled":[2]}`
+
+fn busy_queue() -> Queue<Text> {
+  var queue = Queue<Text>.new()
+  send = add(edit queue, "send", 0s)
+  _ = queue.cancel(add(edit queue, "post", 1s))
+  _ = released(edit queue, 0s)
+  purge = queue.submit(Draft { payload: "purge" }, 1h, at(0s), ["ann"])
+  backup = add(edit queue, "backup", 1.5s, [send])
+  queue.revise(purge, Draft { payload: "purge", subjects: ["trash"], relies_on: [backup] }, at(1s))
+  queue.approve(purge, "ann", 2, at(2s))
+  queue.object(backup, "bo", "wrong disk")
+  queue
+}
+
+expect json.encode(busy_queue().save()) == saved_json
+
+test "a restored queue carries on where it was saved" {
+  var queue = from_json(saved_json)
+  expect queue.status(Id(1)) == :released and queue.status(Id(2)) == :canceled
+  expect queue.affecting("trash") == [Id(3)]
+  expect queue.preview_cancel(Id(4)).actions == [Id(4), Id(3)]
+  expect released(edit queue, 2h) == []
+  expect queue.withdraw_objection(Id(4), "bo")
+  expect released(edit queue, 2s) == ["backup", "purge"]
+  expect add(edit queue, "next", 1s) == Id(5)
+}
+
+test "a save whose actions don't fit together is refused" {
+  (good, bad, blamed) = each(
+    (`"submitted":4`, `"submitted":3`, 4),
+    (`"canceled":[2]`, `"canceled":[2,2]`, 2),
+    (`"canceled":[2]`, `"canceled":[5]`, 5),
+    (`"canceled":[2]`, `"canceled":[3]`, 3),
+    (`"id":4`, `"id":3`, 3),
+    (`"id":3`, `"id":0`, 0),
+    (`"relies_on":[1]`, `"relies_on":[2]`, 4),
+    (`"relies_on":[1]`, `"relies_on":[3]`, 3),
+    (`"relies_on":[1]`, `"relies_on":[4]`, 4),
+    (`"relies_on":[1]`, `"relies_on":[5]`, 4),
+  )
+
+  expect from_json(saved_json.replace(good, bad)) fails Damaged { id } and id == Id(blamed)
+}
+
+test "a saved action that has lost its objections is refused" {
+  expect from_json(saved_json.replace(`"objections":{"bo":"wrong disk"},`, "")) fails json.Error {
+    ..,
+  }
+}
+
+test "any delay and time can be saved" (delay: Duration, now: Moment) {
+  var queue = Queue<Text>.new()
+  _ = queue.submit(Draft { payload: "send" }, delay.abs(), now)
+  saved = queue.save()
+  expect json.decode<Saved<Text>>(json.encode(saved)) == saved
+  expect bytes.try_decode<Saved<Text>>(bytes.encode(saved)) == saved
+}
