@@ -1,0 +1,76 @@
+// A mail program that puts a grace period on sending, on emptying the trash and on a risky setting.
+// It makes up the times, so that it needn't wait. A real one passes Clock.now().
+
+import grace { Draft, Queue }
+
+// What to do is stored as data, and carried out when it's released.
+type Task = send(Text) | archive_thread | back_up | empty_trash | turn_off_two_factor
+
+fn describe(task: Task) -> Text {
+  match task {
+    :send(message) => "send \"{message}\""
+    :archive_thread => "archive the thread"
+    :back_up => "back up the mailbox"
+    :empty_trash => "empty the trash"
+    :turn_off_two_factor => "turn off two-factor sign-in"
+  }
+}
+
+fn carry_out(edit queue: Queue<Task>, now: Moment) {
+  while queue.release_next(now) is some(action) {
+    Console.print("  Done: {describe(action.draft.payload)}")
+  }
+}
+
+fn undo_a_send(edit queue: Queue<Task>, now: Moment) {
+  Console.print("Ann sends a reply that archives its thread, and then presses Undo.")
+  reply = queue.submit(Draft { payload: :send("I quit"), subjects: ["outbox"] }, 30s, now)
+  archive = Draft<Task> { payload: :archive_thread, subjects: ["inbox"], relies_on: [reply] }
+  _ = queue.submit(archive, 0s, now)
+
+  preview = queue.preview_cancel(reply)
+  Console.print("  That takes {preview.actions.size} actions, on {preview.subjects.join(" and ")}")
+  for action in queue.cancel(reply) { Console.print("  Undone: {describe(action.draft.payload)}") }
+
+  Console.print("She sends another, and presses Undo a minute later.")
+  thanks = queue.submit(Draft { payload: :send("Thanks"), subjects: ["outbox"] }, 30s, now)
+  carry_out(edit queue, now + 30s)
+  _ = queue.cancel(thanks) catch refusal { Console.print("  Refused: {refusal}") }
+}
+
+fn empty_the_trash(edit queue: Queue<Task>, now: Moment) {
+  Console.print("She empties the trash after a backup, but Bo objects.")
+  backup = queue.submit(Draft { payload: :back_up }, 1h, now)
+  purge = queue.submit(Draft { payload: :empty_trash, relies_on: [backup] }, 10m, now)
+  queue.object(purge, "bo", "My receipts are in there")
+  carry_out(edit queue, now + 1h)
+
+  Console.print("Bo rescues his receipts, and withdraws.")
+  _ = queue.withdraw_objection(purge, "bo")
+  carry_out(edit queue, now + 2h)
+}
+
+fn change_a_setting(edit queue: Queue<Task>, now: Moment) {
+  Console.print("A risky change waits a day, unless Bo and Cy approve. Ann edits it as they do.")
+  draft = Draft<Task> { payload: :turn_off_two_factor, subjects: ["account/ann"] }
+  change = queue.submit(draft, 24h, now, approvers: ["bo", "cy"])
+  shown = queue.get(change)?.revision else panic("it was just submitted")
+  queue.approve(change, "bo", shown, now + 1m)
+  queue.revise(change, Draft { ..draft, subjects: ["account/ann", "account/team"] }, now + 2m)
+  queue.approve(change, "cy", shown, now + 3m) catch refusal {
+    Console.print("  Refused: {refusal}")
+  }
+
+  Console.print("They both read the new version, and approve it.")
+  shown_again = queue.get(change)?.revision else panic("it's still waiting")
+  for party in ["bo", "cy"] { queue.approve(change, party, shown_again, now + 5m) }
+  carry_out(edit queue, now + 5m)
+}
+
+fn main() {
+  var queue = Queue<Task>.new()
+  start = Moment.epoch()
+  undo_a_send(edit queue, start)
+  empty_the_trash(edit queue, start + 1h)
+  change_a_setting(edit queue, start + 4h)
+}

@@ -1,0 +1,25 @@
+import system { FakeLog, FakeStdout }
+
+const story = """
+  Ann sends a reply that archives its thread, and then presses Undo.
+    That takes 2 actions, on outbox and inbox
+    Undone: send "I quit"
+    Undone: archive the thread
+  She sends another, and presses Undo a minute later.
+    Done: send "Thanks"
+    Refused: it's too late, since action 3 has been released
+  She empties the trash after a backup, but Bo objects.
+    Done: back up the mailbox
+  Bo rescues his receipts, and withdraws.
+    Done: empty the trash
+  A risky change waits a day, unless Bo and Cy approve. Ann edits it as they do.
+    Refused: the approval isn't for the action's current revision, 2
+  They both read the new version, and approve it.
+    Done: turn off two-factor sign-in
+  """
+
+test "the demo tells its story" {
+  var stdout = FakeStdout.new()
+  code = with Console = edit stdout, Log = FakeLog.new() { main() }
+  expect code == 0 and stdout.out.utf8_lossy() == "{story}\n"
+}
