@@ -59,6 +59,9 @@ pub type Action<T: Owned> {
   pub readonly approvals: Set<Party>,
   pub readonly approved_at: Moment?,  // When the last of the approvers agreed.
 }
+  claim @delay >= 0s, "can't have a negative delay"
+  claim every party in @approvals { @approvers.has(party) }, "can't be approved by a stranger"
+  claim (@approved_at is not none) == @is_approved(), "is approved once all its approvers agree"
 
 pub Action<T: Json + Owned> is Json
 pub Action<T: Bytes<For> + Owned> is Bytes
@@ -84,9 +87,17 @@ internal fn Action.new(
   }
 }
 
+// Whether it has approvers, and all of them have agreed to this revision.
+pub spec fn Action.is_approved(self) -> Bool {
+  @approvers.size > 0 and every party in @approvers { @approvals.has(party) }
+}
+
 // Returns the time from which this action may go, unless another holds it back. It's none while
 // there's an objection.
 internal fn Action.ready_at(self) -> Moment? {
+  claim (result is none) == (@objections.size > 0)
+  claim if result is some(at) { at == @period_ends or (at < @period_ends and @is_approved()) }
+
   if not @objections.is_empty() { return none }
   if @approved_at is some(approved_at) { min(approved_at, @period_ends) } else { @period_ends }
 }

@@ -58,6 +58,18 @@ test "a save whose actions don't fit together is refused" {
   expect from_json(saved_json.replace(good, bad)) fails Damaged { id } and id == Id(blamed)
 }
 
+test "a saved action can't go early on approvals that it doesn't have" {
+  (good, bad) = each(
+    (`"approvals":["ann"]`, `"approvals":[]`),
+    (`"approvals":["ann"]`, `"approvals":["ann","eve"]`),
+    (`"approvers":["ann"]`, `"approvers":["ann","bo"]`),
+    (`"approvals":[]`, `"approvals":[],"approved_at":"1970-01-01T00:00:00.000Z"`),
+    (`"delay":3600`, `"delay":-1`),
+  )
+
+  expect from_json(saved_json.replace(good, bad)) fails json.Error { .. }
+}
+
 test "a saved action that has lost its objections is refused" {
   expect from_json(saved_json.replace(`"objections":{"bo":"wrong disk"},`, "")) fails json.Error {
     ..,
