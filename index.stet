@@ -4,22 +4,44 @@ import ./action { Id }
 
 // A key is dropped with its last id, so that finished actions leave nothing behind.
 pub type Index<K: Key + Copy + Owned> { groups: Map<K, Set<Id>> }
+  claim every _, group in @groups { group.size > 0 }
 
-pub fn Index.new() -> Index<K> { Index { groups: Map() } }
+pub fn Index.new() -> Index<K> {
+  claim every key: K, id: Id { not result.has(key, id) }
+
+  Index { groups: Map() }
+}
 
 pub fn Index.has(self, key: K, id: Id) -> Bool { @groups.get(key) is some(group) and group.has(id) }
 
-pub fn Index.has_key(self, key: K) -> Bool { @groups.has(key) }
+pub fn Index.has_key(self, key: K) -> Bool {
+  claim result == any id: Id { @has(key, id) }
+
+  prove if @groups.get(key) is some(group) { @has(key, group.key_at(0)) }
+  @groups.has(key)
+}
 
 // Returns a key's ids in rising order.
 pub fn Index.ids(self, key: K) -> List<Id> {
+  claim every id: Id { result.has(id) == @has(key, id) }
+
   group = @groups.get(key) else return []
   group.keys().sorted()
 }
 
-pub fn Index.add(edit self, key: K, id: Id) { @groups.get_or_insert(key, Set()).add(id) }
+pub fn Index.add(edit self, key: K, id: Id) {
+  claim every k: K, i: Id {
+    @has(k, i) == ((old self).has(k, i) or (k == key and i == id))
+  }
+
+  @groups.get_or_insert(key, Set()).add(id)
+}
 
 pub fn Index.remove(edit self, key: K, id: Id) {
+  claim every k: K, i: Id {
+    @has(k, i) == ((old self).has(k, i) and not (k == key and i == id))
+  }
+
   edit group = @groups.get(key) else return
   group.swap_remove(id)
   if group.is_empty() { @groups.swap_remove(key) }
