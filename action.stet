@@ -92,11 +92,18 @@ pub spec fn Action.is_approved(self) -> Bool {
   @approvers.size > 0 and every party in @approvers { @approvals.has(party) }
 }
 
+// Whether nothing about the action itself stops it from going now.
+pub spec fn Action.is_ready(self, now: Moment) -> Bool {
+  @objections.size == 0
+    and (now >= @period_ends or (@is_approved() and @approved_at is some(at) and now >= at))
+}
+
 // Returns the time from which this action may go, unless another holds it back. It's none while
 // there's an objection.
 internal fn Action.ready_at(self) -> Moment? {
   claim (result is none) == (@objections.size > 0)
   claim if result is some(at) { at == @period_ends or (at < @period_ends and @is_approved()) }
+  claim every now: Moment { @is_ready(now) == (result is some(at) and at <= now) }
 
   if not @objections.is_empty() { return none }
   if @approved_at is some(approved_at) { min(approved_at, @period_ends) } else { @period_ends }

@@ -5,15 +5,14 @@
 
 pub module
 
-part saving
+part rules, saving
 
 import ./action as actions
 import ./index { Index }
 import ./schedule as schedules { Schedule }
 
-pub type Revision = actions.Revision
-
 pub type Id = actions.Id
+pub type Revision = actions.Revision
 pub type Party = actions.Party
 pub type Subject = actions.Subject
 pub type Draft<T: Owned> = actions.Draft<T>
@@ -37,6 +36,25 @@ pub type Queue<T: Owned> {
   schedule: Schedule,
   by_subject: Index<Subject>,
 }
+  claim every id in @canceled { 1 <= Int(id) <= @submitted }
+  claim every id, action in @actions {
+    action.id == id and 1 <= Int(id) <= @submitted and not @canceled.has(id)
+  }
+  // No action is left waiting for one that will never go.
+  claim every _, action in @actions {
+    every other in action.draft.relies_on {
+      1 <= Int(other) <= @submitted and not @canceled.has(other)
+    }
+  }
+  // The schedule agrees with the actions.
+  claim every id: Id { @schedule.time(id) == time_in(@actions, id) }
+  claim every a: Id, b: Id { @schedule.waits_for(a, b) == waits_in(@actions, a, b) }
+  // Once an action is released or canceled, it stays that way.
+  claim every method {
+    every id: Id {
+      if (old self).status(id) is :released | :canceled { @status(id) == (old self).status(id) }
+    }
+  }
 
 pub fn Queue.new() -> Queue<T> {
   Queue {
@@ -76,7 +94,10 @@ pub fn Queue.submit(
   id = Id(@submitted + 1)
   action = Action.new(id, draft, delay, approvers, now)
   @submitted += 1
-  @insert(action, prerequisites)
+  @schedule.set_prerequisites(id, prerequisites)
+  @schedule.set_time(id, action.ready_at())
+  @by_subject.add_all(action.draft.subjects, id)
+  @actions[id] = action
   id
 }
 
@@ -120,6 +141,12 @@ pub fn Queue.approve(edit self, id: Id, party: Str, revision: Int, now: Moment) 
 
 // Says what `cancel` would take if it were called now, or fails as it would.
 pub fn Queue.preview_cancel(self, id: Id) -> Preview fails Refusal {
+  claim match @status(id) {
+    none => fails :unknown(_)
+    :released => fails :too_late(_)
+    :waiting | :canceled => succeeds and result.actions == @taken_with(id)
+  }
+
   taken = @taken_with(id)
   var subjects = Set<Subject>()
   for each in taken { subjects.extend(@actions[each].draft.subjects) }
@@ -129,20 +156,65 @@ pub fn Queue.preview_cancel(self, id: Id) -> Preview fails Refusal {
 // Cancels an action and all that rely on it, directly or through others, and returns them. It's
 // only too late once the action has been released. Canceling again succeeds, and returns nothing.
 pub fn Queue.cancel(edit self, id: Id) -> List<Action<T>> fails Refusal {
-  var canceled = List<Action<T>>()
-  for taken in @taken_with(id) {
-    canceled.push(@remove(taken))
-    @canceled.add(taken)
+  claim match (old self).status(id) {
+    none => fails :unknown(_)
+    :released => fails :too_late(_)
+    :waiting | :canceled => succeeds and @status(id) == :canceled
   }
 
+  claim if succeeds {
+    result.map(action => action.id) == (old self).taken_with(id)
+      and @has_moved(old self, result, :canceled)
+  } else {
+    identical(self, old self)
+  }
+
+  taken = @taken_with(id)
+  var canceled = List<Action<T>>()
+  for done, each in taken {
+    invariant canceled.size == done and every i, action in canceled { action.id == taken[i] }
+    invariant @has_moved(old self, canceled, :released)
+
+    canceled.push(@remove(each))
+  }
+
+  prove every i, each in taken { canceled[i].id == each and @status(each) == :released }
+  prove every a, action in @actions {
+    identical((old self).get(a), some(action)) and not taken.has(a)
+  }
+
+  prove every a, action in @actions {
+    every b in taken {
+      not waits_in(old @actions, a, b) and not action.draft.relies_on.has(b)
+    }
+  }
+
+  @canceled.extend(taken)
   canceled
 }
 
 // Says which action goes next and when, if nothing changes. Set a timer by it after each change.
-pub fn Queue.upcoming(self) -> Upcoming? { @schedule.first() }
+pub fn Queue.upcoming(self) -> Upcoming? {
+  claim if result is some(next) { @can_go(next.id, next.at) }
+  claim every id: Id, now: Moment {
+    if @can_go(id, now) { result is some(next) and next.at <= now }
+  }
+
+  @schedule.first()
+}
 
 // Releases the upcoming action, if its time has come. From then on it's the caller's to carry out.
 pub fn Queue.release_next(edit self, now: Moment) -> Action<T>? {
+  claim (result is not none) == any id: Id { (old self).can_go(id, now) }
+  claim if result is some(action) {
+    (old self).can_go(action.id, now)
+      and identical(some(action), (old self).get(action.id))
+      and @status(action.id) == :released
+      and @same_except(old self, action.id)
+  } else {
+    identical(self, old self)
+  }
+
   Upcoming { id, at } = try @upcoming()
   if now < at { return none }
   @remove(id)
@@ -150,20 +222,28 @@ pub fn Queue.release_next(edit self, now: Moment) -> Action<T>? {
 
 // Releases every action that can go now, in the order in which to carry them out.
 pub fn Queue.release(edit self, now: Moment) -> List<Action<T>> {
+  claim every id: Id { not @can_go(id, now) }
+  claim (old self).can_go_in_order(result, now)
+  claim @has_moved(old self, result, :released)
+
   var released = List<Action<T>>()
-  while @release_next(now) is some(action) { released.push(action) }
+  while @release_next(now) is some(action) {
+    invariant (old self).can_go_in_order(released, now)
+    invariant @has_moved(old self, released, :released)
+    decreases @actions.size
+
+    released.push(action)
+  }
+
   released
 }
 
-fn Queue.insert(edit self, take action: Action<T>, prerequisites: [Id]) {
-  id = action.id
-  @schedule.set_prerequisites(id, prerequisites)
-  @schedule.set_time(id, action.ready_at())
-  @by_subject.add_all(action.draft.subjects, id)
-  @actions[id] = action
-}
-
+// Takes out a waiting action, which then counts as released.
 fn Queue.remove(edit self, id: Id) -> Action<T> {
+  proved require @actions.has(id)
+  claim identical(some(result), (old self).get(id)) and @status(id) == :released
+  claim @same_except(old self, id) and @actions.size == old @actions.size - 1
+
   action = @actions.swap_remove(id) else panic("only a waiting action is scheduled")
   @schedule.remove(id)
   @by_subject.remove_all(action.draft.subjects, id)
@@ -181,6 +261,13 @@ fn Queue.check_waiting(self, id: Id) fails Refusal {
 
 // A waiting action's dependents can't have been released, so it's never too late for just some.
 fn Queue.taken_with(self, id: Id) -> List<Id> fails Refusal {
+  claim match @status(id) {
+    none => fails :unknown(_)
+    :released => fails :too_late(_)
+    :canceled => succeeds and result == []
+    :waiting => succeeds and @is_with_dependents(result, id)
+  }
+
   if @canceled.has(id) { return [] }
   @check_waiting(id)
   @schedule.with_dependents(id)
@@ -188,8 +275,18 @@ fn Queue.taken_with(self, id: Id) -> List<Id> fails Refusal {
 
 // Checks that a draft may rely on these actions, and returns those that it has to wait for.
 fn Queue.still_waiting(self, relies_on: [Id]) -> List<Id> fails Refusal {
+  claim succeeds == @can_rely_on(relies_on)
+  claim if succeeds {
+    every id: Id { result.has(id) == (relies_on.has(id) and @actions.has(id)) }
+  }
+
   var waiting = List<Id>()
-  for id in relies_on {
+  for done, id in relies_on {
+    invariant @can_rely_on(relies_on[..done])
+    invariant every a: Id {
+      waiting.has(a) == (relies_on[..done].has(a) and @actions.has(a))
+    }
+
     status = @status(id) else fail :unknown(id)
     match status {
       :waiting => waiting.push(id)

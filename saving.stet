@@ -28,36 +28,67 @@ pub fn Queue.save<T: Owned + Copy>(self) -> Saved<T> {
 }
 
 pub fn Queue.restore<T: Owned + Copy>(saved: Saved<T>) -> Queue<T> fails Damaged {
-  var queue = Queue { ..Queue<T>.new(), submitted: saved.submitted }
-
-  // An id counts as released until it's restored, so any other status means a repeat or a stray.
+  submitted = saved.submitted
+  var canceled = Set<Id>()
   for id in saved.canceled {
-    if queue.status(id) != :released { fail Damaged { id } }
-    queue.canceled.add(id)
+    invariant every each in canceled { 1 <= Int(each) <= submitted }
+
+    if not 1 <= Int(id) <= submitted or not canceled.add(id) { fail Damaged { id } }
   }
 
-  for action in in_dependency_order(saved.waiting) {
-    if queue.status(action.id) != :released { fail Damaged { id: action.id } }
-    prerequisites = queue.still_waiting(action.draft.relies_on) catch _ {
-      fail Damaged { id: action.id }
+  var waiting = Map<Id, Action<T>>(), by_subject = Index<Subject>.new()
+  for action in saved.waiting {
+    invariant every id, each in waiting { each.id == id and is_live(id, submitted, canceled) }
+    invariant every _, each in waiting {
+      every other in each.draft.relies_on { is_live(other, submitted, canceled) }
     }
 
-    queue.insert(action, prerequisites)
+    id = action.id
+    if waiting.has(id) or not is_live(id, submitted, canceled) { fail Damaged { id } }
+    if not action.draft.relies_on.all(other => is_live(other, submitted, canceled)) {
+      fail Damaged { id }
+    }
+
+    by_subject.add_all(action.draft.subjects, id)
+    waiting[id] = action
   }
 
-  queue
+  if action_on_cycle(waiting) is some(id) { fail Damaged { id } }
+  schedule = schedule_of(waiting)
+  Queue { submitted, actions: waiting, canceled, schedule, by_subject }
 }
 
-// Puts each action after those that it relies on.
-fn in_dependency_order<T: Owned + Copy>(waiting: [Action<T>]) -> List<Action<T>> fails Damaged {
-  var positions = Map<Id, Int>()
-  for position, action in waiting {
-    if positions.put(action.id, position) is not none { fail Damaged { id: action.id } }
+// Whether an id has been given out, and hasn't been canceled.
+fn is_live(id: Id, submitted: Size, canceled: Set<Id>) -> Bool {
+  1 <= Int(id) <= submitted and not canceled.has(id)
+}
+
+fn action_on_cycle<T: Owned>(waiting: Map<Id, Action<T>>) -> Id? {
+  links = waiting.map((_, action) => action.draft.relies_on.filter_map(id => waiting.position(id)))
+  _ = graph.Graph.of_lists(links).reverse_toposort() catch cycle {
+    return waiting.key_at(cycle.nodes[0])
   }
 
-  links = graph.Graph.of_lists(
-    waiting.map(action => action.draft.relies_on.filter_map(id => positions.get(id)))
-  )
-  order = links.reverse_toposort() catch cycle { fail Damaged { id: waiting[cycle.nodes[0]].id } }
-  order.map(position => waiting[position])
+  none
+}
+
+fn schedule_of<T: Owned>(waiting: Map<Id, Action<T>>) -> Schedule {
+  claim every id: Id { result.time(id) == time_in(waiting, id) }
+  claim every a: Id, b: Id { result.waits_for(a, b) == waits_in(waiting, a, b) }
+
+  var schedule = Schedule.new()
+  for id, action in waiting {
+    invariant every a: Id {
+      schedule.time(a) == if _rest.has(a) { none } else { time_in(waiting, a) }
+    }
+
+    invariant every a: Id, b: Id {
+      schedule.waits_for(a, b) == (not _rest.has(a) and waits_in(waiting, a, b))
+    }
+
+    schedule.set_prerequisites(id, action.draft.relies_on.filter(other => waiting.has(other)))
+    schedule.set_time(id, action.ready_at())
+  }
+
+  schedule
 }

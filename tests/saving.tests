@@ -43,7 +43,7 @@ test "a restored queue carries on where it was saved" {
 
 test "a save whose actions don't fit together is refused" {
   (good, bad, blamed) = each(
-    (`"submitted":4`, `"submitted":3`, 4),
+    (`"submitted":4`, `"submitted":3`, 3),
     (`"canceled":[2]`, `"canceled":[2,2]`, 2),
     (`"canceled":[2]`, `"canceled":[5]`, 5),
     (`"canceled":[2]`, `"canceled":[3]`, 3),

@@ -1,0 +1,72 @@
+// The terms in which a Queue's claims are written. None of this is compiled.
+
+part of grace
+
+// The rule for a release.
+pub spec fn Queue.can_go(self, id: Id, now: Moment) -> Bool {
+  @get(id) is some(action)
+    and action.is_ready(now)
+    and every other in action.draft.relies_on { @status(other) == :released }
+}
+
+// The same rule for several actions, each of which may rely on those before it. None is there
+// twice.
+pub spec fn Queue.can_go_in_order(self, batch: [Action<T>], now: Moment) -> Bool {
+  every j, action in batch {
+    action.is_ready(now)
+      and (every i in 0..j { batch[i].id != action.id })
+      and every other in action.draft.relies_on {
+        @status(other) == :released or any i in 0..j { batch[i].id == other }
+      }
+  }
+}
+
+pub spec fn Queue.can_rely_on(self, ids: [Id]) -> Bool {
+  every id in ids { @status(id) == :waiting or @status(id) == :released }
+}
+
+// Whether the list has an action and all that rely on it, directly or through others, once each,
+// and has nothing else.
+pub spec fn Queue.is_with_dependents(self, ids: [Id], id: Id) -> Bool {
+  ids.size > 0
+    and ids[0] == id
+    and schedules.has_no_repeats(ids)
+    and (every b in ids { @actions.has(b) })
+    and (every b in ids {
+      every a: Id {
+        if waits_in(@actions, a, b) { ids.has(a) }
+      }
+    })
+    and every j in 1..ids.size {
+      any i in 0..j { waits_in(@actions, ids[j], ids[i]) }
+    }
+}
+
+// Whether every action but one is as it was.
+pub spec fn Queue.same_except(self, before: Queue<T>, id: Id) -> Bool {
+  every other: Id { other == id or @same_at(before, other) }
+}
+
+// Whether these actions were waiting and now have this status, and all the rest are as they were.
+pub spec fn Queue.has_moved(self, before: Queue<T>, moved: [Action<T>], status: Status) -> Bool {
+  (every action in moved {
+    identical(before.get(action.id), some(action)) and @status(action.id) == status
+  })
+    and every id: Id {
+      @same_at(before, id) or any action in moved { action.id == id }
+    }
+}
+
+spec fn Queue.same_at(self, before: Queue<T>, id: Id) -> Bool {
+  @status(id) == before.status(id) and identical(@get(id), before.get(id))
+}
+
+// What a schedule should say about these waiting actions.
+
+spec fn time_in<T: Owned>(waiting: Map<Id, Action<T>>, id: Id) -> Moment? {
+  (try waiting.get(id)).ready_at()
+}
+
+spec fn waits_in<T: Owned>(waiting: Map<Id, Action<T>>, id: Id, other: Id) -> Bool {
+  waiting.get(id) is some(action) and action.draft.relies_on.has(other) and waiting.has(other)
+}
