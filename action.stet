@@ -131,3 +131,22 @@ internal fn Action.revise(edit self, take draft: Draft<T>, now: Moment) {
   @approvals.clear()
   @approved_at = none
 }
+
+// The rest is for claims about what a call leaves alone.
+
+pub spec fn Action.same_terms(self, was: Action<T>) -> Bool {
+  @delay == was.delay and identical(@approvers, was.approvers)
+}
+
+pub spec fn Action.same_but_for_objection(self, was: Action<T>, party: Str) -> Bool {
+  identical(self, Action { ..was, objections: @objections }) and every other: Party {
+    other == party or @objections.get(other) == was.objections.get(other)
+  }
+}
+
+pub spec fn Action.same_but_for_approval(self, was: Action<T>, party: Str) -> Bool {
+  identical(self, Action { ..was, approvals: @approvals, approved_at: @approved_at })
+    and every other: Party {
+      other == party or @approvals.has(other) == was.approvals.has(other)
+    }
+}

@@ -90,6 +90,20 @@ pub fn Queue.submit(
   now: Moment,
   approvers: [Party] = [],
 ) -> Id fails Refusal {
+  claim succeeds == (delay >= 0s and (old self).can_rely_on((old draft).relies_on))
+  claim if fails { identical(self, old self) }
+  claim if succeeds {
+    (old self).status(result) is none
+      and @same_except(old self, result)
+      and @get(result) is some(added)
+      and identical(added.draft, old draft)
+      and added.delay == delay
+      and added.period_ends == now + delay
+      and (every party: Party { added.approvers.has(party) == approvers.has(party) })
+      and added.approvals.size == 0
+      and added.objections.size == 0
+  }
+
   prerequisites = @still_waiting(draft.relies_on)
   id = Id(@submitted + 1)
   action = Action.new(id, draft, delay, approvers, now)
@@ -103,6 +117,24 @@ pub fn Queue.submit(
 
 // Edits an action, which restarts its period and clears its approvals. Its objections stay open.
 pub fn Queue.revise(edit self, id: Id, take draft: Draft<T>, now: Moment) fails Refusal {
+  claim if (old self).status(id) == :waiting and (old self).can_rely_on((old draft).relies_on) {
+    succeeds or fails :circular(_)
+  } else {
+    fails
+  }
+
+  claim if fails { identical(self, old self) } else { @same_except(old self, id) }
+  claim if succeeds {
+    (old self).get(id) is some(was)
+      and @get(id) is some(action)
+      and identical(action.draft, old draft)
+      and action.revision > was.revision
+      and action.period_ends == max(now + was.delay, was.period_ends)
+      and action.approvals.size == 0
+      and action.same_terms(was)
+      and identical(action.objections, was.objections)
+  }
+
   @check_waiting(id)
   prerequisites = @still_waiting(draft.relies_on)
   @check_no_cycle(id, prerequisites)
@@ -116,6 +148,15 @@ pub fn Queue.revise(edit self, id: Id, take draft: Draft<T>, now: Moment) fails 
 // Holds an action back until this party withdraws. Its period keeps running. If the party already
 // objects, this replaces their reason.
 pub fn Queue.object(edit self, id: Id, party: Str, reason: Str) fails Refusal {
+  claim succeeds == ((old self).status(id) == :waiting)
+  claim if fails { identical(self, old self) } else { @same_except(old self, id) }
+  claim if succeeds {
+    (old self).get(id) is some(was)
+      and @get(id) is some(action)
+      and action.objections.get(party) == reason
+      and action.same_but_for_objection(was, party)
+  }
+
   @check_waiting(id)
   @actions[id].object(party, reason)
   @schedule.set_time(id, @actions[id].ready_at())
@@ -123,6 +164,16 @@ pub fn Queue.object(edit self, id: Id, party: Str, reason: Str) fails Refusal {
 
 // Withdraws this party's objection and nobody else's. Returns whether they had one.
 pub fn Queue.withdraw_objection(edit self, id: Id, party: Str) -> Bool fails Refusal {
+  claim succeeds == ((old self).status(id) == :waiting)
+  claim if fails { identical(self, old self) } else { @same_except(old self, id) }
+  claim if succeeds {
+    (old self).get(id) is some(was)
+      and @get(id) is some(action)
+      and result == was.objections.has(party)
+      and not action.objections.has(party)
+      and action.same_but_for_objection(was, party)
+  }
+
   @check_waiting(id)
   had_objected = @actions[id].withdraw_objection(party)
   @schedule.set_time(id, @actions[id].ready_at())
@@ -134,6 +185,18 @@ pub fn Queue.withdraw_objection(edit self, id: Id, party: Str) -> Bool fails Ref
 //
 // Pass the revision that the party was shown, so that they can't approve an edit they haven't seen.
 pub fn Queue.approve(edit self, id: Id, party: Str, revision: Int, now: Moment) fails Refusal {
+  claim succeeds
+    == ((old self).get(id) is some(was) and was.approvers.has(party) and revision == was.revision)
+  claim if fails { identical(self, old self) } else { @same_except(old self, id) }
+  claim if succeeds {
+    (old self).get(id) is some(was)
+      and @get(id) is some(action)
+      and action.approvals.has(party)
+      and action.same_but_for_approval(was, party)
+      and action.approved_at
+        == if action.is_approved() { some(was.approved_at else now) } else { none }
+  }
+
   @check_waiting(id)
   @actions[id].approve(party, revision, now)
   @schedule.set_time(id, @actions[id].ready_at())

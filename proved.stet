@@ -1,0 +1,82 @@
+// Laws about several calls, each of which rules out a harm. They're worded from the side of the
+// person who'd be hurt, and use none of the terms in rules.stet.
+
+import ./grace { Draft, Id, Queue }
+
+// Someone who has just pressed Send can undo it for the whole delay, however often releases run.
+pub fn undo_works(
+  edit queue: Queue<Int>,
+  draft: Draft<Int>,
+  delay: Duration,
+  now: Moment,
+  ticks: [Moment],
+) -> Bool {
+  require every tick in ticks { tick < now + delay }
+  claim result
+
+  id = queue.submit(draft, delay, now) catch _ { return true }
+  for tick in ticks {
+    invariant queue.get(id) is some(action)
+      and action.period_ends == now + delay
+      and action.approvers.size == 0
+
+    _ = queue.release(tick)
+  }
+
+  _ = queue.cancel(id) catch _ { return false }
+  true
+}
+
+// Nobody can sneak an edit out on the strength of the old period, or of an approval that was given
+// for the old version, even one that arrives after the edit.
+pub fn edit_cannot_sneak_out(
+  edit queue: Queue<Int>,
+  id: Id,
+  draft: Draft<Int>,
+  party: Text,
+  edited: Moment,
+  now: Moment,
+) -> Bool {
+  claim result
+
+  seen = copy queue.get(id) else return true
+  if now >= edited + seen.delay { return true }
+  queue.revise(id, draft, edited) catch _ { return true }
+  queue.approve(id, party, seen.revision, edited) catch _ {}
+  queue.release(now).all(action => action.id != id)
+}
+
+pub type Move =
+  | revise(Id, Draft<Int>)
+  | approve(Id, Text, Int)
+  | withdraw(Id, Text)
+  | cancel(Id)
+  | release
+
+// Nothing that other people do gets an action past Ann's objection.
+pub fn objection_stands(
+  edit queue: Queue<Int>,
+  id: Id,
+  ann: Text,
+  moves: [(Move, Moment)],
+) -> Bool {
+  claim result
+
+  queue.object(id, ann, "no") catch _ { return true }
+  for (move, now) in moves {
+    invariant queue.status(id) == :canceled
+      or (queue.get(id) is some(action) and action.objections.has(ann))
+
+    match move {
+      :revise(other, draft) => queue.revise(other, draft, now) catch _ {}
+      :approve(other, party, revision) => queue.approve(other, party, revision, now) catch _ {}
+      :withdraw(other, party) => if party != ann {
+        _ = queue.withdraw_objection(other, party) catch _ {}
+      }
+      :cancel(other) => _ = queue.cancel(other) catch _ {}
+      :release => _ = queue.release(now)
+    }
+  }
+
+  queue.status(id) != :released
+}
