@@ -123,6 +123,10 @@ pub fn Queue.revise(edit self, id: Id, take draft: Draft<T>, now: Moment) fails 
     fails
   }
 
+  claim if fails :circular(other) {
+    (old draft).relies_on.has(other) and (old self).taken_with(id).has(other)
+  }
+
   claim if fails { identical(self, old self) } else { @same_except(old self, id) }
   claim if succeeds {
     (old self).get(id) is some(was)
@@ -330,6 +334,8 @@ fn Queue.taken_with(self, id: Id) -> List<Id> fails Refusal {
     :canceled => succeeds and result == []
     :waiting => succeeds and @is_with_dependents(result, id)
   }
+
+  claim if succeeds and @actions.has(id) { result == @schedule.with_dependents(id) }
 
   if @canceled.has(id) { return [] }
   @check_waiting(id)

@@ -61,6 +61,20 @@ spec fn Queue.same_at(self, before: Queue<T>, id: Id) -> Bool {
   @status(id) == before.status(id) and identical(@get(id), before.get(id))
 }
 
+// Whether the two have the same actions, with the same statuses.
+pub spec fn Queue.is_saved_as(self, saved: Saved<T>) -> Bool {
+  @submitted == saved.submitted
+    and is_listed_as(@actions, saved.waiting)
+    and every id: Id { @canceled.has(id) == saved.canceled.has(id) }
+}
+
+spec fn is_listed_as<T: Owned>(waiting: Map<Id, Action<T>>, list: [Action<T>]) -> Bool {
+  (every action in list { identical(waiting.get(action.id), some(action)) })
+    and every id, _ in waiting {
+      any action in list { action.id == id }
+    }
+}
+
 // What a schedule should say about these waiting actions.
 
 spec fn time_in<T: Owned>(waiting: Map<Id, Action<T>>, id: Id) -> Moment? {

@@ -20,6 +20,8 @@ pub Damaged is Shown {
 }
 
 pub fn Queue.save<T: Owned + Copy>(self) -> Saved<T> {
+  claim @is_saved_as(result)
+
   Saved {
     submitted: @submitted,
     waiting: @waiting().map(id => @actions[id]),
@@ -27,17 +29,22 @@ pub fn Queue.save<T: Owned + Copy>(self) -> Saved<T> {
   }
 }
 
+// Fails if the saved actions don't fit together, as when two of them wait for each other.
 pub fn Queue.restore<T: Owned + Copy>(saved: Saved<T>) -> Queue<T> fails Damaged {
+  claim if succeeds { result.is_saved_as(saved) }
+
   submitted = saved.submitted
   var canceled = Set<Id>()
-  for id in saved.canceled {
+  for done, id in saved.canceled {
+    invariant every other: Id { canceled.has(other) == saved.canceled[..done].has(other) }
     invariant every each in canceled { 1 <= Int(each) <= submitted }
 
     if not 1 <= Int(id) <= submitted or not canceled.add(id) { fail Damaged { id } }
   }
 
   var waiting = Map<Id, Action<T>>(), by_subject = Index<Subject>.new()
-  for action in saved.waiting {
+  for done, action in saved.waiting {
+    invariant is_listed_as(waiting, saved.waiting[..done])
     invariant every id, each in waiting { each.id == id and is_live(id, submitted, canceled) }
     invariant every _, each in waiting {
       every other in each.draft.relies_on { is_live(other, submitted, canceled) }
