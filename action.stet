@@ -13,9 +13,6 @@ pub type Party = Text
 // The calling program's name for something that an action affects, such as "folder/trash".
 pub type Subject = Text
 
-// Counts an action's versions, so that an approval can say which one it's for.
-pub type Revision = Int where it >= 1
-
 // What an action does. This is the part that an edit replaces.
 pub data Draft<T: Owned> {
   payload: T,
@@ -31,7 +28,7 @@ pub type Refusal =
   | canceled(Id)
   | circular(Id)
   | not_an_approver
-  | wrong_revision(current: Revision)
+  | wrong_revision(current: Size)
 
 pub Refusal is Shown {
   fn text(self) -> Text {
@@ -51,7 +48,8 @@ pub Refusal is Shown {
 pub type Action<T: Owned> {
   pub readonly id: Id,
   pub readonly draft: Draft<T>,
-  pub readonly revision: Revision,
+  // Counts from 1, so that an approval can say which version it's for.
+  pub readonly revision: Size,
   pub readonly delay: time.Seconds,
   pub readonly approvers: Set<Party>,
   pub readonly period_ends: Moment,

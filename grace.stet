@@ -7,12 +7,13 @@ pub module
 
 part rules, saving
 
+must only panic explicitly
+
 import ./action as actions
 import ./index { Index }
 import ./schedule as schedules { Schedule }
 
 pub type Id = actions.Id
-pub type Revision = actions.Revision
 pub type Party = actions.Party
 pub type Subject = actions.Subject
 pub type Draft<T: Owned> = actions.Draft<T>
@@ -216,7 +217,7 @@ pub fn Queue.preview_cancel(self, id: Id) -> Preview fails Refusal {
 
   taken = @taken_with(id)
   var subjects = Set<Subject>()
-  for each in taken { subjects.extend(@actions[each].draft.subjects) }
+  for other in taken { subjects.extend(@actions[other].draft.subjects) }
   Preview { actions: taken, subjects: subjects.into_list() }
 }
 
@@ -238,14 +239,14 @@ pub fn Queue.cancel(edit self, id: Id) -> List<Action<T>> fails Refusal {
 
   taken = @taken_with(id)
   var canceled = List<Action<T>>()
-  for done, each in taken {
+  for done, other in taken {
     invariant canceled.size == done and every i, action in canceled { action.id == taken[i] }
     invariant @has_moved(old self, canceled, :released)
 
-    canceled.push(@remove(each))
+    canceled.push(@remove(other))
   }
 
-  prove every i, each in taken { canceled[i].id == each and @status(each) == :released }
+  prove every i, other in taken { canceled[i].id == other and @status(other) == :released }
   prove every a, action in @actions {
     identical((old self).get(a), some(action)) and not taken.has(a)
   }

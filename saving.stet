@@ -37,7 +37,7 @@ pub fn Queue.restore<T: Owned + Copy>(saved: Saved<T>) -> Queue<T> fails Damaged
   var canceled = Set<Id>()
   for done, id in saved.canceled {
     invariant every other: Id { canceled.has(other) == saved.canceled[..done].has(other) }
-    invariant every each in canceled { 1 <= Int(each) <= submitted }
+    invariant every other in canceled { 1 <= Int(other) <= submitted }
 
     if not 1 <= Int(id) <= submitted or not canceled.add(id) { fail Damaged { id } }
   }
@@ -45,9 +45,9 @@ pub fn Queue.restore<T: Owned + Copy>(saved: Saved<T>) -> Queue<T> fails Damaged
   var waiting = Map<Id, Action<T>>(), by_subject = Index<Subject>.new()
   for done, action in saved.waiting {
     invariant is_listed_as(waiting, saved.waiting[..done])
-    invariant every id, each in waiting { each.id == id and is_live(id, submitted, canceled) }
-    invariant every _, each in waiting {
-      every other in each.draft.relies_on { is_live(other, submitted, canceled) }
+    invariant every id, kept in waiting { kept.id == id and is_live(id, submitted, canceled) }
+    invariant every _, kept in waiting {
+      every other in kept.draft.relies_on { is_live(other, submitted, canceled) }
     }
 
     id = action.id
@@ -71,12 +71,17 @@ fn is_live(id: Id, submitted: Size, canceled: Set<Id>) -> Bool {
 }
 
 fn action_on_cycle<T: Owned>(waiting: Map<Id, Action<T>>) -> Id? {
-  links = waiting.map((_, action) => action.draft.relies_on.filter_map(id => waiting.position(id)))
-  _ = graph.Graph.of_lists(links).reverse_toposort() catch cycle {
-    return waiting.key_at(cycle.nodes[0])
+  var links = List<(Id, Id)>()
+  for id, action in waiting {
+    for other in action.draft.relies_on {
+      if waiting.has(other) { links.push((id, other)) }
+    }
   }
 
-  none
+  match graph.dependency_order(waiting.keys(), links) {
+    :sorted(_) => none
+    :cycle(ids) => ids.first() else panic("a cycle has at least one action")
+  }
 }
 
 fn schedule_of<T: Owned>(waiting: Map<Id, Action<T>>) -> Schedule {
