@@ -22,3 +22,22 @@
    it's too late and changes nothing.
 6. Nothing takes effect twice, or after it was canceled.
 7. Nothing is lost: an action that has matured, and that nothing holds back, is released.
+
+## Other rules that a user would notice
+- An action can go at the very moment that its period ends. A delay of zero is allowed, and a negative
+  one is refused. A period that would outlast the range of a Moment ends at the last Moment.
+- Of the actions that can go, the one that matured or was fully approved first goes first. A tie goes
+  to the one that was submitted first.
+- An action's period runs while it's objected to, and while it waits for another.
+- A party has one objection to an action, and objecting again replaces its reason. Withdrawing one
+  that isn't there returns false.
+- Approving twice counts once. An approval can't be taken back, but an approver can object.
+- Approval waives only the period, and not an objection or the wait for another action.
+- Every edit restarts the period, even one that changes nothing. It doesn't restart the dependents'
+  periods or clear their approvals.
+- An action can rely on one that was released, but not on one that's canceled or unknown.
+- Canceling a canceled action succeeds, and takes nothing.
+- A cancellation takes the dependents that there are when it's called, which may differ from an
+  earlier preview if the queue has changed since.
+- If the clock is set back, releases wait for it to catch up, and an edit never ends a period sooner.
+- Parties and subjects are compared byte for byte.
