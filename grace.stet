@@ -276,6 +276,7 @@ pub fn Queue.release_next(edit self, now: Moment) -> Action<T>? {
   claim (result is not none) == any id: Id { (old self).can_go(id, now) }
   claim if result is some(action) {
     (old self).can_go(action.id, now)
+      and (old self).upcoming()?.id == action.id
       and identical(some(action), (old self).get(action.id))
       and @status(action.id) == :released
       and @same_except(old self, action.id)
