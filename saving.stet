@@ -22,11 +22,17 @@ pub Damaged is Shown {
 pub fn Queue.save<T: Owned + Copy>(self) -> Saved<T> {
   claim @is_saved_as(result)
 
-  Saved {
-    submitted: @submitted,
-    waiting: @waiting().map(id => @actions[id]),
-    canceled: @canceled.keys(),
+  ids = @waiting()
+  var waiting = List<Action<T>>()
+  for done, id in ids {
+    invariant waiting.size == done
+    invariant every i, action in waiting { identical(@get(ids[i]), some(action)) }
+
+    waiting.push(@actions[id])
   }
+
+  prove every i, id in ids { waiting[i].id == id }
+  Saved { submitted: @submitted, waiting, canceled: @canceled.keys() }
 }
 
 // Fails if the saved actions don't fit together, as when two of them wait for each other.

@@ -1,10 +1,15 @@
 // A mail program that puts a grace period on sending, on emptying the trash and on a risky setting.
 // It makes up the times, so that it needn't wait. A real one passes Clock.now().
+//
+// The prover only proves a loop for a program that builds it, so this calls `release` and
+// `restore`, and not just what the story needs.
 
-import grace { Draft, Queue }
+import grace { Draft, Queue, Saved }
+import json { Json }
 
 // What to do is stored as data, and carried out when it's released.
 type Task = send(Text) | archive_thread | back_up | empty_trash | turn_off_two_factor
+Task is Json
 
 fn describe(task: Task) -> Text {
   match task {
@@ -17,9 +22,13 @@ fn describe(task: Task) -> Text {
 }
 
 fn carry_out(edit queue: Queue<Task>, now: Moment) {
-  while queue.release_next(now) is some(action) {
-    Console.print("  Done: {describe(action.draft.payload)}")
-  }
+  for action in queue.release(now) { Console.print("  Done: {describe(action.draft.payload)}") }
+}
+
+// A real program keeps the text in a file.
+fn restart(edit queue: Queue<Task>) {
+  text = json.encode(queue.save())
+  queue = Queue.restore(json.decode<Saved<Task>>(text))
 }
 
 fn undo_a_send(edit queue: Queue<Task>, now: Moment) {
@@ -43,6 +52,9 @@ fn empty_the_trash(edit queue: Queue<Task>, now: Moment) {
   backup = queue.submit(Draft { payload: :back_up }, 1h, now)
   purge = queue.submit(Draft { payload: :empty_trash, relies_on: [backup] }, 10m, now)
   queue.object(purge, "bo", "My receipts are in there")
+
+  Console.print("The program restarts, and his objection still stands.")
+  restart(edit queue)
   carry_out(edit queue, now + 1h)
 
   Console.print("Bo rescues his receipts, and withdraws.")

@@ -9,6 +9,7 @@ const story = """
     Done: send "Thanks"
     Refused: it's too late, since action 3 has been released
   She empties the trash after a backup, but Bo objects.
+  The program restarts, and his objection still stands.
     Done: back up the mailbox
   Bo rescues his receipts, and withdraws.
     Done: empty the trash
