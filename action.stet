@@ -20,6 +20,23 @@ pub data Draft<T: Owned> {
   relies_on: List<Id> = [],  // Each of these has to be released first.
 }
 
+// A draft is written and read without its defaults. Otherwise one that had lost its `relies_on`
+// would read as relying on nothing, and go too soon.
+pub data WrittenDraft<T: Owned> { payload: T, subjects: List<Subject>, relies_on: List<Id> }
+
+pub Draft<T: Copy + Owned> is StandIn {
+  is_lossless = true
+
+  fn stand_in(self) -> WrittenDraft<T> {
+    WrittenDraft { payload: @payload, subjects: @subjects, relies_on: @relies_on }
+  }
+
+  fn from_stand_in(take written: WrittenDraft<T>) -> Draft<T>? {
+    WrittenDraft { payload, subjects, relies_on } = take written
+    Draft { payload, subjects, relies_on }
+  }
+}
+
 // Why a call was refused. A refused call changes nothing.
 pub type Refusal =
   | negative_delay
@@ -61,8 +78,8 @@ pub type Action<T: Owned> {
   claim every party in @approvals { @approvers.has(party) }, "can't be approved by a stranger"
   claim (@approved_at is not none) == @is_approved(), "is approved once all its approvers agree"
 
-pub Action<T: Json + Owned> is Json
-pub Action<T: Bytes<For> + Owned> is Bytes
+pub Action<T: Json + Copy + Owned> is Json
+pub Action<T: Bytes<For> + Copy + Owned> is Bytes
 
 internal fn Action.new(
   id: Id,

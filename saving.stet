@@ -9,8 +9,8 @@ import json { Json }
 // All of a queue's state. It can be written as JSON or as bytes if the payload can.
 pub data Saved<T: Owned> { submitted: Size, waiting: List<Action<T>>, canceled: List<Id> }
 
-pub Saved<T: Json + Owned> is Json
-pub Saved<T: Bytes<For> + Owned> is Bytes
+pub Saved<T: Json + Copy + Owned> is Json
+pub Saved<T: Bytes<For> + Copy + Owned> is Bytes
 
 // No queue could have saved this, because of what it says about this action.
 pub data Damaged { id: Id }

@@ -1,4 +1,5 @@
-import bytes
+import bytes { Bytes }
+import codec
 import grace { Damaged, Draft, Id, Queue, Saved }
 import json
 import ./helpers { add, at, released }
@@ -15,6 +16,11 @@ const saved_json = `{"submitted":4,"waiting":[`
   + `"objections":{"bo":"wrong disk"},"approvals":[]}`
   + `],"canceled":[2]}`
 
+// And this, which is the same queue as bytes.
+const saved_hex = "83742572e8f6fa4102a209a001fa3004579e5dd85df9b28eb909bfa3e71a80841e83d02caa44"
+  + "0d4c6145747261736845707572676541046143616e6e1b40e6a2d60360021b00a493d66143616e6ee083d0"
+  + "2caa440d4c60466261636b75704101601a60e316046242626f4a77726f6e67206469736b011a60e3166004"
+
 fn busy_queue() -> Queue<Text> {
   var queue = Queue<Text>.new()
   send = add(edit queue, "send", 0s)
@@ -29,6 +35,10 @@ fn busy_queue() -> Queue<Text> {
 }
 
 expect json.encode(busy_queue().save()) == saved_json
+expect codec.hex(bytes.encode(busy_queue().save())) == saved_hex
+
+expect codec.from_hex(saved_hex) is some(saved)
+  and bytes.try_decode<Saved<Text>>(saved) == busy_queue().save()
 
 test "a restored queue carries on where it was saved" {
   var queue = from_json(saved_json)
@@ -74,6 +84,42 @@ test "a saved action that has lost its objections is refused" {
   expect from_json(saved_json.replace(`"objections":{"bo":"wrong disk"},`, "")) fails json.Error {
     ..,
   }
+}
+
+// The names come from the text, so that a field which is added later is tried too.
+fn field_names(text: Str) -> List<Text> {
+  text.split_text(`":`).filter_map(before => before.cut_last('"').1).map(name => copy name)
+}
+
+test "a save that has lost any field is refused" {
+  names = field_names(saved_json).filter(name => name != "bo")  // That's a party.
+  expect names.has("relies_on") and names.has("subjects") and names.has("canceled")
+  for name in names {
+    expect from_json(saved_json.replace("\"{name}\":", `"lost":`)) fails json.Error { .. }
+  }
+}
+
+test "a purge can't get ahead of its backup by losing what it relies on" {
+  var queue = Queue<Text>.new()
+  _ = add(edit queue, "purge", 0s, [add(edit queue, "backup", 1h)])
+  left = each("", `,"relies_on":null`, `,"relies_on":[1],"relies_on":[]`)
+  text = json.encode(queue.save()).replace(`,"relies_on":[1]`, left)
+  expect from_json(text) fails json.Error { .. }
+}
+
+data NoLinks is Bytes { payload: Text, subjects: List<Text> }
+data NoSubjects is Bytes { payload: Text, relies_on: List<Id> }
+data Whole is Bytes { payload: Text, subjects: List<Text>, relies_on: List<Id> }
+
+test "a draft that has lost a field is refused in bytes too" {
+  saved = bytes.encode(busy_queue().save())
+  whole = bytes.encode(Whole { payload: "purge", subjects: ["trash"], relies_on: [Id(4)] })
+  damaged = each(
+    bytes.encode(NoLinks { payload: "purge", subjects: ["trash"] }),
+    bytes.encode(NoSubjects { payload: "purge", relies_on: [Id(4)] }),
+  )
+
+  expect bytes.try_decode<Saved<Text>>(saved.replace(whole, damaged)) is none
 }
 
 test "any delay and time can be saved" (delay: Duration, now: Moment) {
