@@ -40,4 +40,7 @@
 - A cancellation takes the dependents that there are when it's called, which may differ from an
   earlier preview if the queue has changed since.
 - If the clock is set back, releases wait for it to catch up, and an edit never ends a period sooner.
+- Ids and revisions count up to 2^56, which only a made-up save can bring within reach. A submit or
+  an edit that would go past that is refused with `:out_of_numbers`, and the rest of the queue works.
+- A save that has lost a field is refused, even if it's one that a caller may leave out of a draft.
 - Parties and subjects are compared byte for byte.

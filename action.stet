@@ -46,6 +46,7 @@ pub type Refusal =
   | circular(Id)
   | not_an_approver
   | wrong_revision(current: Size)
+  | out_of_numbers  // Only a save that starts the count near 2^56 can lead to this.
 
 pub Refusal is Shown {
   fn text(self) -> Text {
@@ -57,6 +58,7 @@ pub Refusal is Shown {
       :circular(id) => "relying on action {Int(id)} would make the action wait for itself"
       :not_an_approver => "that party isn't one of the action's approvers"
       :wrong_revision(current) => "the approval isn't for the action's current revision, {current}"
+      :out_of_numbers => "there are no ids or revision numbers left"
     }
   }
 }
@@ -138,6 +140,8 @@ internal fn Action.approve(edit self, party: Str, revision: Int, now: Moment) {
 }
 
 internal fn Action.revise(edit self, take draft: Draft<T>, now: Moment) {
+  proved require @revision < Size.largest()
+
   @draft = draft
   @revision += 1
 

@@ -91,7 +91,10 @@ pub fn Queue.submit(
   now: Moment,
   approvers: [Party] = [],
 ) -> Id fails Refusal {
-  claim succeeds == (delay >= 0s and (old self).can_rely_on((old draft).relies_on))
+  claim succeeds
+    == (delay >= 0s
+      and (old self).can_rely_on((old draft).relies_on)
+      and old @submitted < Size.largest())
   claim if fails { identical(self, old self) }
   claim if succeeds {
     (old self).status(result) is none
@@ -106,6 +109,7 @@ pub fn Queue.submit(
   }
 
   prerequisites = @still_waiting(draft.relies_on)
+  if @submitted == Size.largest() { fail :out_of_numbers }
   id = Id(@submitted + 1)
   action = Action.new(id, draft, delay, approvers, now)
   @submitted += 1
@@ -118,8 +122,12 @@ pub fn Queue.submit(
 
 // Edits an action, which restarts its period and clears its approvals. Its objections stay open.
 pub fn Queue.revise(edit self, id: Id, take draft: Draft<T>, now: Moment) fails Refusal {
-  claim if (old self).status(id) == :waiting and (old self).can_rely_on((old draft).relies_on) {
-    succeeds or fails :circular(_)
+  claim if (old self).get(id) is some(was) and (old self).can_rely_on((old draft).relies_on) {
+    if was.revision < Size.largest() {
+      succeeds or fails :circular(_)
+    } else {
+      fails :out_of_numbers
+    }
   } else {
     fails
   }
@@ -142,6 +150,7 @@ pub fn Queue.revise(edit self, id: Id, take draft: Draft<T>, now: Moment) fails 
 
   @check_waiting(id)
   prerequisites = @still_waiting(draft.relies_on)
+  if @actions[id].revision == Size.largest() { fail :out_of_numbers }
   @check_no_cycle(id, prerequisites)
   @by_subject.remove_all(@actions[id].draft.subjects, id)
   @by_subject.add_all(draft.subjects, id)

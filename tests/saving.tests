@@ -122,6 +122,30 @@ test "a draft that has lost a field is refused in bytes too" {
   expect bytes.try_decode<Saved<Text>>(saved.replace(whole, damaged)) is none
 }
 
+test "a queue that gives out its last id refuses more, and carries on" {
+  last = Size.largest()
+  var queue = from_json(saved_json.replace(`"submitted":4`, "\"submitted\":{last - 1}"))
+  expect add(edit queue, "last", 0s) == Id(last)
+
+  queue = from_json(json.encode(queue.save()))
+  before = queue.save()
+  expect add(edit queue, "one too many", 0s) fails :out_of_numbers
+  expect queue.save() == before and released(edit queue, 0s) == ["last"]
+}
+
+test "an action at its last revision refuses an edit, and can still go" {
+  last = Size.largest()
+  var queue = from_json(saved_json.replace(`"revision":2`, "\"revision\":{last - 1}"))
+  queue.revise(Id(3), Draft { payload: "last", subjects: ["inbox"] }, at(0s))
+
+  queue = from_json(json.encode(queue.save()))
+  before = queue.save()
+  expect queue.revise(Id(3), Draft { payload: "one too many" }, at(0s)) fails :out_of_numbers
+  expect queue.save() == before and queue.affecting("inbox") == [Id(3)]
+  queue.approve(Id(3), "ann", last, at(0s))
+  expect released(edit queue, 0s) == ["last"]
+}
+
 test "any delay and time can be saved" (delay: Duration, now: Moment) {
   var queue = Queue<Text>.new()
   _ = queue.submit(Draft { payload: "send" }, delay.abs(), now)
