@@ -1,6 +1,9 @@
-// Compares a Queue with a slow model that's written from the spec, and shares none of its code.
+// Compares a Queue with a slow model that's written from SPEC.md and NOTES.md, and shares none of
+// its code.
 
-import grace { Draft, Id, Queue, Refusal, Status }
+import bytes
+import grace { Draft, Id, Queue, Refusal, Saved, Status, Upcoming }
+import json
 import random
 import ./helpers { at }
 
@@ -9,11 +12,22 @@ data Entry {
   draft: Draft<Int>,
   delay: Duration,
   approvers: List<Text>,
-  started: Moment,
+  starts: List<Moment>,  // When it was submitted, and when it was edited each time.
   status: Status = :waiting,
-  revision: Int = 1,
   objectors: List<Text> = [],
-  approvals: List<Text> = [],
+  approvals: List<(Text, Moment)> = [],  // Every one since the last edit, as they came.
+}
+
+// When its period ends or the last approver that it needs agreed, whichever is sooner.
+fn Entry.due(self) -> Moment {
+  matures = (@starts.max() else panic("it was submitted")) + @delay
+  var missing = copy @approvers
+  for (party, time) in @approvals {
+    missing.retain(approver => approver != party)
+    if missing == [] { return min(time, matures) }
+  }
+
+  matures
 }
 
 type Model { entries: List<Entry> = [] }
@@ -33,14 +47,26 @@ fn Model.ids_where(self, test: fn(Entry) -> Bool) -> List<Id> {
   @entries.filter(entry => entry.status == :waiting and test(entry)).map(entry => entry.id)
 }
 
-fn Model.ready(self, now: Moment) -> List<Id> {
+fn Model.upcoming(self) -> Upcoming? {
   gone = @entries.filter(entry => entry.status == :released).map(entry => entry.id)
-  @ids_where(entry => {
-    is_approved = entry.approvers != [] and entry.approvers.all(name => entry.approvals.has(name))
-    (now - entry.started >= entry.delay or is_approved)
-      and entry.objectors == []
-      and entry.draft.relies_on.all(other => gone.has(other))
-  })
+  var first: Upcoming? = none
+  for entry in @entries {
+    if entry.status != :waiting or entry.objectors != [] { continue }
+    if not entry.draft.relies_on.all(other => gone.has(other)) { continue }
+
+    // The entries are in the order of submission, so a tie stays with the earlier one.
+    if first is some(best) and best.at <= entry.due() { continue }
+    first = Upcoming { id: entry.id, at: entry.due() }
+  }
+
+  first
+}
+
+fn Model.release_next(edit self, now: Moment) -> Id? {
+  next = try @upcoming()
+  if next.at > now { return none }
+  @entries[Int(next.id) - 1].status = :released
+  next.id
 }
 
 fn Model.with_dependents(self, id: Id) -> List<Id> {
@@ -67,15 +93,17 @@ type Step =
   | cancel(Id)
   | release_next
   | release
-  | restart
+  | restart(Format)
 
-// Takes a step, and returns the actions that it made, changed or canceled.
+type Format = json | bytes
+
+// Takes a step, and returns the actions that it made, changed, canceled or released.
 fn Model.apply(edit self, step: Step, now: Moment) -> List<Id> {
   match step {
     :submit(draft, delay, approvers) => {
       @check_relies_on(draft)
       if delay < 0s { fail Refusal.negative_delay }
-      @entries.push(Entry { id: Id(@entries.size + 1), draft, delay, approvers, started: now })
+      @entries.push(Entry { id: Id(@entries.size + 1), draft, delay, approvers, starts: [now] })
       return [Id(@entries.size)]
     }
     :revise(id, draft) => {
@@ -86,7 +114,7 @@ fn Model.apply(edit self, step: Step, now: Moment) -> List<Id> {
       }
 
       edit entry = @entry(id)
-      entry = Entry { ..entry, draft, started: now, revision: entry.revision + 1, approvals: [] }
+      entry = Entry { ..entry, draft, starts: entry.starts + [now], approvals: [] }
     }
     :object(id, party) => @waiting_entry(id).objectors.push(party)
     :withdraw(id, party) => {
@@ -97,8 +125,8 @@ fn Model.apply(edit self, step: Step, now: Moment) -> List<Id> {
     :approve(id, party, revision) => {
       edit entry = @waiting_entry(id)
       if not entry.approvers.has(party) { fail Refusal.not_an_approver }
-      if revision != entry.revision { fail Refusal.wrong_revision(entry.revision) }
-      entry.approvals.push(party)
+      if revision != entry.starts.size { fail Refusal.wrong_revision(entry.starts.size) }
+      entry.approvals.push((party, now))
     }
     :cancel(id) => {
       if @entry(id).status == :canceled { return [] }
@@ -107,22 +135,34 @@ fn Model.apply(edit self, step: Step, now: Moment) -> List<Id> {
       for each in taken { @entry(each).status = :canceled }
       return taken
     }
-    :release_next | :release => {}  // The model doesn't choose an order. See follow_releases.
-    :restart => {}
+    :release_next => if @release_next(now) is some(id) { return [id] }
+    :release => {
+      var released = List<Id>()
+      while @release_next(now) is some(id) { released.push(id) }
+      return released
+    }
+    :restart(_) => {}
   }
 
   []
 }
 
-// Checks that each action could go when the queue let it.
-fn Model.follow_releases(edit self, released: [grace.Action<Int>], now: Moment) {
-  for action in released {
-    expect @ready(now).has(action.id) and action.draft == @entry(action.id).draft
-    @entry(action.id).status = :released
+fn restarted(queue: Queue<Int>, format: Format) -> Queue<Int> {
+  saved = match format {
+    :json => json.try_decode<Saved<Int>>(json.encode(queue.save()))
+    :bytes => bytes.try_decode<Saved<Int>>(bytes.encode(queue.save()))
   }
+
+  Queue.restore(saved else panic("a save can't be read")) catch damaged { panic("{damaged}") }
 }
 
-fn apply(edit queue: Queue<Int>, edit model: Model, step: Step, now: Moment) -> List<Id> {
+// Returns the ids of actions that the queue has handed back, which have to be the latest versions.
+fn checked_ids(actions: [grace.Action<Int>], model: Model) -> List<Id> {
+  for action in actions { expect action.draft == model.entry(action.id).draft }
+  actions.map(action => action.id)
+}
+
+fn apply(edit queue: Queue<Int>, model: Model, step: Step, now: Moment) -> List<Id> {
   match step {
     :submit(draft, delay, approvers) => return [queue.submit(draft, delay, now, approvers)]
     :revise(id, draft) => queue.revise(id, draft, now)
@@ -132,20 +172,20 @@ fn apply(edit queue: Queue<Int>, edit model: Model, step: Step, now: Moment) -> 
     :cancel(id) => {
       preview = queue.preview_cancel(id)
       canceled = queue.cancel(id)
-      expect canceled.map(action => action.id) == preview.actions
-      expect Set.of(canceled.flat_map(action => action.draft.subjects)) == Set.of(preview.subjects)
+      expect checked_ids(canceled, model) == preview.actions
+      var subjects = List<Text>()
+      for subject in canceled.flat_map(action => action.draft.subjects) {
+        subjects.push_unique(subject)
+      }
+
+      expect preview.subjects == subjects
       return preview.actions.sorted()
     }
     :release_next => if queue.release_next(now) is some(action) {
-      model.follow_releases([action], now)
-    } else {
-      expect model.ready(now) == []
+      return checked_ids([action], model)
     }
-    :release => {
-      model.follow_releases(queue.release(now), now)
-      expect model.ready(now) == []
-    }
-    :restart => queue = Queue.restore(queue.save()) catch damaged { panic("{damaged}") }
+    :release => return checked_ids(queue.release(now), model)
+    :restart(format) => queue = restarted(queue, format)
   }
 
   []
@@ -174,7 +214,7 @@ fn some_step(edit rng: random.Rng, model: Model) -> Step {
     relies_on: List.filled_by(rng.below(3), _ => some_id(edit rng, model)),
   }
 
-  match rng.below(21) {
+  match rng.below(22) {
     0..=4 => :submit(draft, 1s * (rng.below(30) - 1), some_names(edit rng))
     5..=7 => :revise(id, draft)
     8..=9 => :object(id, some_name(edit rng))
@@ -183,7 +223,18 @@ fn some_step(edit rng: random.Rng, model: Model) -> Step {
     17 => :cancel(id)
     18 => :release_next
     19 => :release
-    else => :restart
+    20 => :restart(:json)
+    else => :restart(:bytes)
+  }
+}
+
+// Whole seconds make ties common. A microsecond finds a format that rounds.
+fn some_tick(edit rng: random.Rng) -> Duration {
+  match rng.below(60) {
+    0..=1 => -1s * rng.below(20)
+    2 => 1s * rng.below(40)
+    3 => 1us
+    else => 1s * rng.below(2)
   }
 }
 
@@ -192,17 +243,17 @@ type Outcome = done(List<Id>) | refused(Refusal)
 test "a queue agrees with the model after every step" (seed: u32) {
   var rng = random.new(seed), queue = Queue<Int>.new(), model = Model {}, now = at(0s)
   for _ in 0..150 {
-    now += 1s * rng.below(2)
+    now += some_tick(edit rng)
     step = some_step(edit rng, model)
     expected = Outcome.done(model.apply(step, now)) catch refusal { Outcome.refused(refusal) }
-    actual = Outcome.done(apply(edit queue, edit model, step, now)) catch refusal {
+    actual = Outcome.done(apply(edit queue, model, step, now)) catch refusal {
       Outcome.refused(refusal)
     }
 
     expect actual == expected
     expect model.entries.all(entry => queue.status(entry.id) == entry.status)
     expect queue.waiting() == model.ids_where(_ => true)
-    expect (queue.upcoming() is some(next) and next.at <= now) == (model.ready(now) != [])
+    expect queue.upcoming() == model.upcoming()
     for name in names {
       expect queue.affecting(name) == model.ids_where(entry => entry.draft.subjects.has(name))
     }
@@ -213,6 +264,6 @@ test "a queue agrees with the model after every step" (seed: u32) {
     for name in names { _ = queue.withdraw_objection(id, name) }
   }
 
-  _ = queue.release(now + 1h)
+  _ = queue.release(now + 24h)
   expect queue.waiting() == []
 }
