@@ -151,7 +151,7 @@ pub fn Queue.revise(edit self, id: Id, take draft: Draft<T>, now: Moment) fails 
   @check_waiting(id)
   prerequisites = @still_waiting(draft.relies_on)
   if @actions[id].revision == Size.largest() { fail :out_of_numbers }
-  @check_no_cycle(id, prerequisites)
+  if @schedule.first_circular(id, prerequisites) is some(other) { fail :circular(other) }
   @by_subject.remove_all(@actions[id].draft.subjects, id)
   @by_subject.add_all(draft.subjects, id)
   @actions[id].revise(draft, now)
@@ -376,11 +376,4 @@ fn Queue.still_waiting(self, relies_on: [Id]) -> List<Id> fails Refusal {
   }
 
   waiting
-}
-
-fn Queue.check_no_cycle(self, id: Id, prerequisites: [Id]) fails Refusal {
-  // Only a new link can close a cycle, so most edits need no search.
-  if prerequisites.all(other => @schedule.waits_for(id, other)) { return }
-  behind = Set.of(@schedule.with_dependents(id))
-  if prerequisites.first_where(other => behind.has(other)) is some(other) { fail :circular(other) }
 }

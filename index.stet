@@ -21,6 +21,8 @@ pub fn Index.has_key(self, key: K) -> Bool {
   @groups.has(key)
 }
 
+pub fn Index.count(self, key: K) -> Size { @groups.get(key)?.size else 0 }
+
 // Returns a key's ids in rising order.
 pub fn Index.ids(self, key: K) -> List<Id> {
   claim every id: Id { result.has(id) == @has(key, id) }

@@ -1,5 +1,7 @@
 // Keeps track of which action goes next, so that a release doesn't have to look at all of them.
 
+part cycles
+
 import sorted { SortedMap }
 import ./action { Id }
 import ./index { Index }

@@ -10,7 +10,11 @@ const start = Moment.epoch()
 const time_limit = 30s
 
 type Shape = separate | chain | fan_out | fan_in
-data Wrong { shape: Shape, step: Text }
+
+// Ways to add links by editing. The search for a cycle has to stay short in each.
+type Linking = onto_next | onto_previous | hub
+
+data Wrong { run: Text, step: Text }
 
 fn relies_on(shape: Shape, number: Int) -> List<Id> {
   match shape {
@@ -36,20 +40,54 @@ fn run(shape: Shape) {
 
   var restored = Queue.restore(queue.save()), canceled = 0
   for number in 1..=count { canceled += restored.cancel(Id(number)).size }
-  if canceled != count { fail Wrong { shape, step: "cancel" } }
+  if canceled != count { fail Wrong { run: shape.name, step: "cancel" } }
 
   for number in 1..=count {
     released = queue.release(start + 1s * number).map(action => action.draft.payload)
-    if released != [number] { fail Wrong { shape, step: "release" } }
+    if released != [number] { fail Wrong { run: shape.name, step: "release" } }
   }
+}
+
+fn rely(edit queue: Queue<Int>, number: Int, on: Int) {
+  queue.revise(Id(number), Draft { payload: number, relies_on: [Id(on)] }, start)
+}
+
+fn link(linking: Linking) {
+  var queue = Queue<Int>.new()
+  for number in 1..=count { _ = queue.submit(Draft { payload: number }, 0s, start) }
+  var expected = List.filled_by(count, index => index + 1)
+  match linking {
+    :onto_next => {
+      for number in 1..count { rely(edit queue, number, number + 1) }
+      expected.reverse()
+    }
+    :onto_previous => for number in 2..=count { rely(edit queue, number, number - 1) }
+    :hub => {
+      for number in 4..=count { rely(edit queue, number, 3) }
+      for turn in 0..count { rely(edit queue, 3, 1 + turn % 2) }
+    }
+  }
+
+  released = queue.release(start).map(action => action.draft.payload)
+  if released != expected { fail Wrong { run: linking.name, step: "release" } }
+}
+
+fn check_time(run_name: Str, began: MonotonicTime) {
+  elapsed = Clock.monotonic() - began
+  Console.print("{run_name}: {elapsed}")
+  if elapsed > time_limit { fail Wrong { run: run_name, step: "time" } }
 }
 
 fn main() {
   for shape in Shape.all {
     began = Clock.monotonic()
     run(shape)
-    elapsed = Clock.monotonic() - began
-    Console.print("{shape}: {elapsed}")
-    if elapsed > time_limit { fail Wrong { shape, step: "time" } }
+    check_time(shape.name, began)
+  }
+
+  for linking in Linking.all {
+    began = Clock.monotonic()
+    link(linking)
+    check_time(linking.name, began)
   }
 }

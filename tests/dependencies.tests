@@ -51,6 +51,22 @@ test "an edit that would make an action wait for itself is refused" {
   expect released(edit queue, 1s) == ["a", "b", "c"]
 }
 
+test "a long cycle is refused, whichever side of it has more links" {
+  var queue = Queue<Text>.new()
+  roots = List.filled_by(each(0, 500), _ => add(edit queue, "root", 0s))
+  first = add(edit queue, "first", 0s)
+  var last = first
+  for _ in 0..100 { last = add(edit queue, "link", 0s, [last]) }
+  last = add(edit queue, "last", 0s, roots + [last])
+  for _ in 0..each(0, 500) { _ = add(edit queue, "leaf", 0s, [first]) }
+  apart = add(edit queue, "apart", 0s, roots)
+
+  circular = Draft<Text> { payload: "first", relies_on: [apart, last] }
+  expect queue.revise(first, circular, at(0s)) fails :circular(named) and named == last
+  queue.revise(first, Draft { payload: "first", relies_on: [apart] }, at(0s))
+  expect released(edit queue, 0s)[roots.size] == "apart" and queue.waiting() == []
+}
+
 test "an action can't rely on one that doesn't exist yet, such as itself" {
   var queue = Queue<Text>.new()
   expect add(edit queue, "a", 1s, [Id(1)]) fails :unknown(_)
