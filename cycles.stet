@@ -2,6 +2,76 @@
 
 part of schedule
 
+// A knot is a group in which each action waits for one of the group, so that none can ever go.
+// Every cycle is one.
+spec fn is_knot(links: Index<Id>, ids: [Id]) -> Bool {
+  ids.size > 0 and every a in ids {
+    any b in ids { links.has(a, b) }
+  }
+}
+
+spec fn has_no_knot(links: Index<Id>) -> Bool {
+  opaque
+  every ids: List<Id> { not is_knot(links, ids) }
+}
+
+pub spec fn Schedule.is_acyclic(self) -> Bool { has_no_knot(@prerequisites) }
+
+// Returns an action that waits for itself, directly or through others, if there is one.
+pub fn Schedule.action_on_cycle(self) -> Id? {
+  claim (result is none) == @is_acyclic()
+
+  stuck = @stuck_links()
+  ids = stuck.keys()
+  proof knot_or_none(stuck, ids)
+
+  // An action may be stuck behind a cycle, but a walk this long has to end on one.
+  var id = try ids.first()
+  for _ in ids {
+    id = stuck.any_id(id) else panic("a stuck action waits for another")
+  }
+
+  id
+}
+
+// Returns the links that would be left if every action went as soon as it waited for no other.
+fn Schedule.stuck_links(self) -> Index<Id> {
+  claim has_no_knot(result) == @is_acyclic()
+  claim every a: Id, b: Id {
+    if result.has(a, b) { result.has_key(b) }
+  }
+
+  var left = copy @prerequisites
+  var free = @dependents.keys().filter(id => not left.has_key(id))
+  while free.pop() is some(id) {
+    invariant has_no_knot(left) == @is_acyclic()
+    invariant every a in free { not left.has_key(a) }
+    invariant every a: Id, b: Id {
+      if left.has(a, b) { @dependents.has(b, a) and (left.has_key(b) or free.has(b)) }
+    }
+
+    dependents = @dependents.ids(id)
+    for done, dependent in dependents {
+      invariant has_no_knot(left) == @is_acyclic() and not left.has_key(id)
+      invariant every a in free { not left.has_key(a) }
+      invariant every a in dependents[..done] { not left.has(a, id) }
+      invariant every a: Id, b: Id {
+        if left.has(a, b) {
+          @dependents.has(b, a) and (left.has_key(b) or free.has(b) or b == id)
+        }
+      }
+
+      spec before = left
+      left.remove(dependent, id)
+      proof fewer_links(before, left)
+      proof links_to_free_action(left, before, id)
+      if not left.has_key(dependent) { free.push(dependent) }
+    }
+  }
+
+  left
+}
+
 // Returns the first of these that an action can't wait for, since it would then wait for itself.
 pub fn Schedule.first_circular(self, id: Id, prerequisites: [Id]) -> Id? {
   claim if result is some(other) { prerequisites.has(other) and @with_dependents(id).has(other) }
@@ -40,4 +110,43 @@ fn reach(links: Index<Id>, starts: [Id], limit: Size) -> Set<Id>? {
   }
 
   found
+}
+
+// Taking links away can't tie a knot.
+proof fn fewer_links(before: Index<Id>, after: Index<Id>) {
+  require every a: Id, b: Id {
+    if after.has(a, b) { before.has(a, b) }
+  }
+
+  claim if has_no_knot(before) { has_no_knot(after) }
+
+  prove every ids: List<Id> {
+    if is_knot(after, ids) { is_knot(before, ids) }
+  }
+}
+
+// Nor can adding links to an action that waits for nothing.
+proof fn links_to_free_action(before: Index<Id>, after: Index<Id>, free: Id) {
+  require not after.has_key(free)
+  require every a: Id, b: Id {
+    if after.has(a, b) { before.has(a, b) or b == free }
+  }
+
+  claim if has_no_knot(before) { has_no_knot(after) }
+
+  prove every ids: List<Id> {
+    if is_knot(after, ids) { is_knot(before, ids) }
+  }
+}
+
+// If every link leads to an action that has one too, then those actions are a knot.
+proof fn knot_or_none(links: Index<Id>, ids: List<Id>) {
+  require every id: Id { ids.has(id) == links.has_key(id) }
+  require every a: Id, b: Id {
+    if links.has(a, b) { links.has_key(b) }
+  }
+
+  claim has_no_knot(links) == (ids.size == 0)
+
+  prove if ids.size > 0 { is_knot(links, ids) }
 }

@@ -21,6 +21,15 @@ pub fn Index.has_key(self, key: K) -> Bool {
   @groups.has(key)
 }
 
+pub fn Index.keys(self) -> List<K> {
+  claim every key: K { result.has(key) == @has_key(key) }
+
+  @groups.keys()
+}
+
+// Returns one of a key's ids, without looking at the rest.
+pub fn Index.any_id(self, key: K) -> Id? { (try @groups.get(key)).key_at(0) }
+
 pub fn Index.count(self, key: K) -> Size { @groups.get(key)?.size else 0 }
 
 // Returns a key's ids in rising order.

@@ -3,7 +3,6 @@
 part of grace
 
 import bytes { Bytes }
-import graph
 import json { Json }
 
 // All of a queue's state. It can be written as JSON or as bytes if the payload can.
@@ -66,28 +65,14 @@ pub fn Queue.restore<T: Owned + Copy>(saved: Saved<T>) -> Queue<T> fails Damaged
     waiting[id] = action
   }
 
-  if action_on_cycle(waiting) is some(id) { fail Damaged { id } }
   schedule = schedule_of(waiting)
+  if schedule.action_on_cycle() is some(id) { fail Damaged { id } }
   Queue { submitted, actions: waiting, canceled, schedule, by_subject }
 }
 
 // Whether an id has been given out, and hasn't been canceled.
 fn is_live(id: Id, submitted: Size, canceled: Set<Id>) -> Bool {
   1 <= Int(id) <= submitted and not canceled.has(id)
-}
-
-fn action_on_cycle<T: Owned>(waiting: Map<Id, Action<T>>) -> Id? {
-  var links = List<(Id, Id)>()
-  for id, action in waiting {
-    for other in action.draft.relies_on {
-      if waiting.has(other) { links.push((id, other)) }
-    }
-  }
-
-  match graph.dependency_order(waiting.keys(), links) {
-    :sorted(_) => none
-    :cycle(ids) => ids.first() else panic("a cycle has at least one action")
-  }
 }
 
 fn schedule_of<T: Owned>(waiting: Map<Id, Action<T>>) -> Schedule {

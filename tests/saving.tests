@@ -68,6 +68,32 @@ test "a save whose actions don't fit together is refused" {
   expect from_json(saved_json.replace(good, bad)) fails Damaged { id } and id == Id(blamed)
 }
 
+test "of all the ways to link three actions, a save is refused for just those with a cycle" {
+  var queue = Queue<Text>.new()
+  ids = List.filled_by(3, index => add(edit queue, "{index}", 0s))
+  for bits in 0..512 {
+    links = List.filled_by(3, a => ids.filter(b => ((bits >> (3 * a + Int(b) - 1)) & 1) == 1))
+    var text = json.encode(queue.save())
+    for index, relies_on in links {
+      head = "\"{index}\",\"subjects\":[],\"relies_on\":"
+      text = text.replace("{head}[]", head + json.encode(relies_on.map(id => Int(id))))
+    }
+
+    on_cycle = ids.filter(id => {
+      var reached = copy links[Int(id) - 1]
+      for _ in 0..2 { reached += reached.flat_map(other => links[Int(other) - 1]) }
+      reached.has(id)
+    })
+
+    if on_cycle == [] {
+      var restored = from_json(text)
+      expect released(edit restored, 0s).size == 3
+    } else {
+      expect from_json(text) fails Damaged { id } and on_cycle.has(id)
+    }
+  }
+}
+
 test "a saved action can't go early on approvals that it doesn't have" {
   (good, bad) = each(
     (`"approvals":["ann"]`, `"approvals":[]`),
