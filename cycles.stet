@@ -15,7 +15,23 @@ spec fn has_no_knot(links: Index<Id>) -> Bool {
   every ids: List<Id> { not is_knot(links, ids) }
 }
 
+// The same two terms, for the links that there would be if `id` waited for `added` too.
+spec fn would_be_knot(links: Index<Id>, id: Id, added: [Id], ids: [Id]) -> Bool {
+  ids.size > 0 and every a in ids {
+    any b in ids { links.has(a, b) or (a == id and added.has(b)) }
+  }
+}
+
+spec fn would_have_no_knot(links: Index<Id>, id: Id, added: [Id]) -> Bool {
+  opaque
+  every ids: List<Id> { not would_be_knot(links, id, added, ids) }
+}
+
 pub spec fn Schedule.is_acyclic(self) -> Bool { has_no_knot(@prerequisites) }
+
+pub spec fn Schedule.can_wait_for(self, id: Id, others: [Id]) -> Bool {
+  would_have_no_knot(@prerequisites, id, others)
+}
 
 // Returns an action that waits for itself, directly or through others, if there is one.
 pub fn Schedule.action_on_cycle(self) -> Id? {
@@ -75,24 +91,33 @@ fn Schedule.stuck_links(self) -> Index<Id> {
 // Returns the first of these that an action can't wait for, since it would then wait for itself.
 pub fn Schedule.first_circular(self, id: Id, prerequisites: [Id]) -> Id? {
   claim if result is some(other) { prerequisites.has(other) and @with_dependents(id).has(other) }
+  claim if result is none and @is_acyclic() { @can_wait_for(id, prerequisites) }
 
   // Only a new link can close a cycle, so most edits need no search.
   added = prerequisites.filter(other => not @waits_for(id, other))
+  proof only_new_links_matter(@prerequisites, id, prerequisites, added)
   if added.is_empty() or @is_safe_to_add(id, added) { return none }
   behind = Set.of(@with_dependents(id))
+  proof one_way_links(@prerequisites, id, added, other => behind.has(other))
   prerequisites.first_where(other => behind.has(other))
 }
 
 // A cycle would show among the action's dependents, and also among all that the others wait for.
 // Either may be huge, so this searches both a little further each time, until one is finished.
 fn Schedule.is_safe_to_add(self, id: Id, added: [Id]) -> Bool {
+  claim if result and @is_acyclic() { @can_wait_for(id, added) }
+
   for doublings in 0..=56 {
     limit = 1 << doublings
     if reach(@dependents, [id], limit) is some(behind) {
+      proof one_way_links(@prerequisites, id, added, other => behind.has(other))
       return added.all(other => not behind.has(other))
     }
 
-    if reach(@prerequisites, added, limit) is some(ahead) { return not ahead.has(id) }
+    if reach(@prerequisites, added, limit) is some(ahead) {
+      proof one_way_links(@prerequisites, id, added, other => not ahead.has(other))
+      return not ahead.has(id)
+    }
   }
 
   panic("no memory holds that many links")
@@ -101,8 +126,21 @@ fn Schedule.is_safe_to_add(self, id: Id, added: [Id]) -> Bool {
 // Returns `starts` and all that they lead to, or none if there are more than `limit` links to
 // follow.
 fn reach(links: Index<Id>, starts: [Id], limit: Size) -> Set<Id>? {
+  claim if result is some(found) {
+    (every id in starts { found.has(id) }) and every a: Id, b: Id {
+      if found.has(a) and links.has(a, b) { found.has(b) }
+    }
+  }
+
   var found = Set.of(starts), next = 0, left = limit
   while next < found.size {
+    invariant 0 <= next <= found.size and every id in starts { found.has(id) }
+    invariant every i in 0..next {
+      every b: Id {
+        if links.has(found.key_at(i), b) { found.has(b) }
+      }
+    }
+
     current = found.key_at(next)
     left = try Size.of(left - links.count(current))
     found.extend(links.ids(current))
@@ -110,43 +148,4 @@ fn reach(links: Index<Id>, starts: [Id], limit: Size) -> Set<Id>? {
   }
 
   found
-}
-
-// Taking links away can't tie a knot.
-proof fn fewer_links(before: Index<Id>, after: Index<Id>) {
-  require every a: Id, b: Id {
-    if after.has(a, b) { before.has(a, b) }
-  }
-
-  claim if has_no_knot(before) { has_no_knot(after) }
-
-  prove every ids: List<Id> {
-    if is_knot(after, ids) { is_knot(before, ids) }
-  }
-}
-
-// Nor can adding links to an action that waits for nothing.
-proof fn links_to_free_action(before: Index<Id>, after: Index<Id>, free: Id) {
-  require not after.has_key(free)
-  require every a: Id, b: Id {
-    if after.has(a, b) { before.has(a, b) or b == free }
-  }
-
-  claim if has_no_knot(before) { has_no_knot(after) }
-
-  prove every ids: List<Id> {
-    if is_knot(after, ids) { is_knot(before, ids) }
-  }
-}
-
-// If every link leads to an action that has one too, then those actions are a knot.
-proof fn knot_or_none(links: Index<Id>, ids: List<Id>) {
-  require every id: Id { ids.has(id) == links.has_key(id) }
-  require every a: Id, b: Id {
-    if links.has(a, b) { links.has_key(b) }
-  }
-
-  claim has_no_knot(links) == (ids.size == 0)
-
-  prove if ids.size > 0 { is_knot(links, ids) }
 }

@@ -47,6 +47,8 @@ pub type Queue<T: Owned> {
       1 <= Int(other) <= @submitted and not @canceled.has(other)
     }
   }
+  // Nor do any wait for each other.
+  claim @schedule.is_acyclic()
   // The schedule agrees with the actions.
   claim every id: Id { @schedule.time(id) == time_in(@actions, id) }
   claim every a: Id, b: Id { @schedule.waits_for(a, b) == waits_in(@actions, a, b) }
@@ -77,7 +79,11 @@ pub fn Queue.status(self, id: Id) -> Status? {
 pub fn Queue.get(self, id: Id) -> read Action<T>? { @actions.get(id) }
 
 // Returns the actions that are waiting, in the order that they were submitted.
-pub fn Queue.waiting(self) -> List<Id> { @actions.keys().sorted() }
+pub fn Queue.waiting(self) -> List<Id> {
+  claim every id: Id { result.has(id) == (@status(id) == :waiting) }
+
+  @actions.keys().sorted()
+}
 
 // Returns the waiting actions that affect a subject, in the order that they were submitted.
 pub fn Queue.affecting(self, subject: Str) -> List<Id> { @by_subject.ids(subject) }
@@ -113,6 +119,7 @@ pub fn Queue.submit(
   id = Id(@submitted + 1)
   action = Action.new(id, draft, delay, approvers, now)
   @submitted += 1
+  proof schedules.new_action_can_wait(@schedule, id, prerequisites)
   @schedule.set_prerequisites(id, prerequisites)
   @schedule.set_time(id, action.ready_at())
   @by_subject.add_all(action.draft.subjects, id)
@@ -303,6 +310,11 @@ pub fn Queue.release(edit self, now: Moment) -> List<Action<T>> {
   claim every id: Id { not @can_go(id, now) }
   claim (old self).can_go_in_order(result, now)
   claim @has_moved(old self, result, :released)
+  claim every group: List<Id> {
+    if (old self).can_all_go(group, now) {
+      every id in group { @status(id) == :released }
+    }
+  }
 
   var released = List<Action<T>>()
   while @release_next(now) is some(action) {
@@ -311,6 +323,24 @@ pub fn Queue.release(edit self, now: Moment) -> List<Action<T>> {
     decreases @actions.size
 
     released.push(action)
+  }
+
+  prove every group: List<Id> {
+    if (old self).can_all_go(group, now) {
+      every id in group { @status(id) == :released }
+    }
+  } by {
+    left = group.filter(id => @actions.has(id))
+    schedules.one_goes_first(@schedule, left)
+    prove every id in left {
+      identical(@get(id), (old self).get(id)) and not @can_go(id, now)
+    }
+
+    prove every id in left {
+      any other in left { @schedule.waits_for(id, other) }
+    }
+
+    prove left.size == 0
   }
 
   released

@@ -46,6 +46,21 @@ pub fn edit_cannot_sneak_out(
   queue.release(now).all(action => action.id != id)
 }
 
+// However actions were edited to rely on each other, none is stuck for good. Once nobody objects
+// and the periods are over, they all go.
+pub fn nothing_is_stuck(edit queue: Queue<Int>, now: Moment) -> Bool {
+  proved require every id: Id {
+    if queue.get(id) is some(action) { action.objections.size == 0 and action.period_ends <= now }
+  }
+
+  claim result
+
+  waiting = queue.waiting()
+  prove queue.can_all_go(waiting, now)
+  _ = queue.release(now)
+  waiting.all(id => queue.status(id) == :released)
+}
+
 pub type Move =
   | revise(Id, Draft<Int>)
   | approve(Id, Text, Int)

@@ -21,6 +21,15 @@ pub spec fn Queue.can_go_in_order(self, batch: [Action<T>], now: Moment) -> Bool
   }
 }
 
+// Whether these actions are ready, and only wait for each other.
+pub spec fn Queue.can_all_go(self, group: [Id], now: Moment) -> Bool {
+  every id in group {
+    @get(id) is some(action)
+      and action.is_ready(now)
+      and every other in action.draft.relies_on { group.has(other) or @status(other) == :released }
+  }
+}
+
 pub spec fn Queue.can_rely_on(self, ids: [Id]) -> Bool {
   every id in ids { @status(id) == :waiting or @status(id) == :released }
 }

@@ -1,6 +1,6 @@
 // Keeps track of which action goes next, so that a release doesn't have to look at all of them.
 
-part cycles
+part cycles, proofs/knots
 
 import sorted { SortedMap }
 import ./action { Id }
@@ -28,6 +28,7 @@ pub type Schedule {
 pub fn Schedule.new() -> Schedule {
   claim every id: Id { result.time(id) is none }
   claim every a: Id, b: Id { not result.waits_for(a, b) }
+  claim result.is_acyclic()
 
   Schedule {}
 }
@@ -74,6 +75,8 @@ pub fn Schedule.set_prerequisites(edit self, id: Id, prerequisites: [Id]) {
     @waits_for(a, b) == if a == id { prerequisites.has(b) } else { (old self).waits_for(a, b) }
   }
 
+  claim if (old self).can_wait_for(id, prerequisites) { @is_acyclic() }
+
   earlier = @prerequisites.ids(id)
   for done, prerequisite in earlier {
     invariant every a: Id, b: Id {
@@ -91,6 +94,8 @@ pub fn Schedule.set_prerequisites(edit self, id: Id, prerequisites: [Id]) {
 
     @link(id, prerequisite)
   }
+
+  proof allowed_links(old @prerequisites, @prerequisites, id, prerequisites)
 }
 
 // Forgets an action, so that nothing waits for it any more.
@@ -103,6 +108,8 @@ pub fn Schedule.remove(edit self, id: Id) {
     @waits_for(a, b) == ((old self).waits_for(a, b) and a != id and b != id)
   }
 
+  claim if (old self).is_acyclic() { @is_acyclic() }
+
   @set_time(id, none)
   @set_prerequisites(id, [])
   dependents = @dependents.ids(id)
@@ -114,6 +121,8 @@ pub fn Schedule.remove(edit self, id: Id) {
 
     @unlink(dependent, id)
   }
+
+  proof fewer_links(old @prerequisites, @prerequisites)
 }
 
 // Returns an action and all that wait for it, directly or through others, nearest first.
