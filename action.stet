@@ -7,6 +7,11 @@ import time
 // Names an action in the queue that it was submitted to. Ids rise from 1, and are never reused.
 pub type Id = distinct Int
 
+// Whether these are in the order of submission, with none there twice.
+pub spec fn is_rising(ids: [Id]) -> Bool {
+  every i in 1..ids.size { ids[i - 1] < ids[i] }
+}
+
 // The calling program's name for a person or a role. Names are compared byte for byte.
 pub type Party = Text
 

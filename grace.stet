@@ -52,6 +52,10 @@ pub type Queue<T: Owned> {
   // The schedule agrees with the actions.
   claim every id: Id { @schedule.time(id) == time_in(@actions, id) }
   claim every a: Id, b: Id { @schedule.waits_for(a, b) == waits_in(@actions, a, b) }
+  // So does the index of subjects.
+  claim every subject: Subject, id: Id {
+    @by_subject.has(subject, id) == affects_in(@actions, id, subject)
+  }
   // Once an action is released or canceled, it stays that way.
   claim every method {
     every id: Id {
@@ -81,12 +85,21 @@ pub fn Queue.get(self, id: Id) -> read Action<T>? { @actions.get(id) }
 // Returns the actions that are waiting, in the order that they were submitted.
 pub fn Queue.waiting(self) -> List<Id> {
   claim every id: Id { result.has(id) == (@status(id) == :waiting) }
+  claim actions.is_rising(result)
 
   @actions.keys().sorted()
 }
 
 // Returns the waiting actions that affect a subject, in the order that they were submitted.
-pub fn Queue.affecting(self, subject: Str) -> List<Id> { @by_subject.ids(subject) }
+pub fn Queue.affecting(self, subject: Str) -> List<Id> {
+  claim every id: Id {
+    result.has(id) == (@get(id) is some(action) and action.draft.subjects.has(subject))
+  }
+
+  claim actions.is_rising(result)
+
+  @by_subject.ids(subject)
+}
 
 // Adds an action, whose period starts now. It can go early only if it has approvers, and all of
 // them agree.
@@ -231,9 +244,30 @@ pub fn Queue.preview_cancel(self, id: Id) -> Preview fails Refusal {
     :waiting | :canceled => succeeds and result.actions == @taken_with(id)
   }
 
+  claim if succeeds {
+    every subject: Subject {
+      result.subjects.has(subject)
+        == any other in result.actions { affects_in(@actions, other, subject) }
+    }
+  }
+
+  claim if succeeds {
+    every j in 0..result.subjects.size {
+      every i in 0..j { result.subjects[i] != result.subjects[j] }
+    }
+  }
+
   taken = @taken_with(id)
   var subjects = Set<Subject>()
-  for other in taken { subjects.extend(@actions[other].draft.subjects) }
+  for done, other in taken {
+    invariant every subject: Subject {
+      subjects.has(subject)
+        == any earlier in taken[..done] { affects_in(@actions, earlier, subject) }
+    }
+
+    subjects.extend(@actions[other].draft.subjects)
+  }
+
   Preview { actions: taken, subjects: subjects.into_list() }
 }
 

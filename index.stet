@@ -1,6 +1,6 @@
 // Files ids under keys, with any number of ids for each key.
 
-import ./action { Id }
+import ./action { Id, is_rising }
 
 // A key is dropped with its last id, so that finished actions leave nothing behind.
 pub type Index<K: Key + Copy + Owned> { groups: Map<K, Set<Id>> }
@@ -35,6 +35,7 @@ pub fn Index.count(self, key: K) -> Size { @groups.get(key)?.size else 0 }
 // Returns a key's ids in rising order.
 pub fn Index.ids(self, key: K) -> List<Id> {
   claim every id: Id { result.has(id) == @has(key, id) }
+  claim is_rising(result)
 
   group = @groups.get(key) else return []
   group.keys().sorted()
@@ -59,9 +60,29 @@ pub fn Index.remove(edit self, key: K, id: Id) {
 }
 
 pub fn Index.add_all(edit self, keys: [K], id: Id) {
-  for key in keys { @add(key, id) }
+  claim every k: K, i: Id {
+    @has(k, i) == ((old self).has(k, i) or (keys.has(k) and i == id))
+  }
+
+  for done, key in keys {
+    invariant every k: K, i: Id {
+      @has(k, i) == ((old self).has(k, i) or (keys[..done].has(k) and i == id))
+    }
+
+    @add(key, id)
+  }
 }
 
 pub fn Index.remove_all(edit self, keys: [K], id: Id) {
-  for key in keys { @remove(key, id) }
+  claim every k: K, i: Id {
+    @has(k, i) == ((old self).has(k, i) and not (keys.has(k) and i == id))
+  }
+
+  for done, key in keys {
+    invariant every k: K, i: Id {
+      @has(k, i) == ((old self).has(k, i) and not (keys[..done].has(k) and i == id))
+    }
+
+    @remove(key, id)
+  }
 }

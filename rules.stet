@@ -84,7 +84,7 @@ spec fn is_listed_as<T: Owned>(waiting: Map<Id, Action<T>>, list: [Action<T>]) -
     }
 }
 
-// What a schedule should say about these waiting actions.
+// What a schedule and an index should say about these waiting actions.
 
 spec fn time_in<T: Owned>(waiting: Map<Id, Action<T>>, id: Id) -> Moment? {
   (try waiting.get(id)).ready_at()
@@ -92,4 +92,8 @@ spec fn time_in<T: Owned>(waiting: Map<Id, Action<T>>, id: Id) -> Moment? {
 
 spec fn waits_in<T: Owned>(waiting: Map<Id, Action<T>>, id: Id, other: Id) -> Bool {
   waiting.get(id) is some(action) and action.draft.relies_on.has(other) and waiting.has(other)
+}
+
+spec fn affects_in<T: Owned>(waiting: Map<Id, Action<T>>, id: Id, subject: Subject) -> Bool {
+  waiting.get(id) is some(action) and action.draft.subjects.has(subject)
 }

@@ -55,6 +55,10 @@ pub fn Queue.restore<T: Owned + Copy>(saved: Saved<T>) -> Queue<T> fails Damaged
       every other in kept.draft.relies_on { is_live(other, submitted, canceled) }
     }
 
+    invariant every subject: Subject, id: Id {
+      by_subject.has(subject, id) == affects_in(waiting, id, subject)
+    }
+
     id = action.id
     if waiting.has(id) or not is_live(id, submitted, canceled) { fail Damaged { id } }
     if not action.draft.relies_on.all(other => is_live(other, submitted, canceled)) {

@@ -39,7 +39,14 @@ fn run(shape: Shape) {
   for number in 1..=count { queue.revise(Id(number), draft(shape, number), start) }
 
   var restored = Queue.restore(queue.save()), canceled = 0
-  for number in 1..=count { canceled += restored.cancel(Id(number)).size }
+  if restored.affecting("shared").size != count { fail Wrong { run: shape.name, step: "subjects" } }
+  for number in 1..=count {
+    preview = restored.preview_cancel(Id(number))
+    taken = restored.cancel(Id(number)).map(action => action.id)
+    if taken != preview.actions { fail Wrong { run: shape.name, step: "preview" } }
+    canceled += taken.size
+  }
+
   if canceled != count { fail Wrong { run: shape.name, step: "cancel" } }
 
   for number in 1..=count {
