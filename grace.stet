@@ -5,7 +5,7 @@
 
 pub module
 
-part rules, saving
+part rules, saving, proofs/releases
 
 must only panic explicitly
 
@@ -117,12 +117,14 @@ pub fn Queue.submit(
   claim if fails { identical(self, old self) }
   claim if succeeds {
     (old self).status(result) is none
+      and (every other: Id { (old self).status(other) is none or other < result })
       and @same_except(old self, result)
       and @get(result) is some(added)
       and identical(added.draft, old draft)
       and added.delay == delay
       and added.period_ends == now + delay
       and (every party: Party { added.approvers.has(party) == approvers.has(party) })
+      and added.revision == 1
       and added.approvals.size == 0
       and added.objections.size == 0
   }
@@ -318,6 +320,10 @@ pub fn Queue.upcoming(self) -> Upcoming? {
     if @can_go(id, now) { result is some(next) and next.at <= now }
   }
 
+  claim every id: Id {
+    if result is some(next) and @can_go(id, next.at) { next.id <= id }
+  }
+
   @schedule.first()
 }
 
@@ -327,6 +333,7 @@ pub fn Queue.release_next(edit self, now: Moment) -> Action<T>? {
   claim if result is some(action) {
     (old self).can_go(action.id, now)
       and (old self).upcoming()?.id == action.id
+      and (old self).is_first(action, now)
       and identical(some(action), (old self).get(action.id))
       and @status(action.id) == :released
       and @same_except(old self, action.id)
@@ -343,6 +350,7 @@ pub fn Queue.release_next(edit self, now: Moment) -> Action<T>? {
 pub fn Queue.release(edit self, now: Moment) -> List<Action<T>> {
   claim every id: Id { not @can_go(id, now) }
   claim (old self).can_go_in_order(result, now)
+  claim (old self).is_in_turn(result, now)
   claim @has_moved(old self, result, :released)
   claim every group: List<Id> {
     if (old self).can_all_go(group, now) {
@@ -351,32 +359,19 @@ pub fn Queue.release(edit self, now: Moment) -> List<Action<T>> {
   }
 
   var released = List<Action<T>>()
-  while @release_next(now) is some(action) {
+  loop {
     invariant (old self).can_go_in_order(released, now)
+    invariant (old self).is_in_turn(released, now)
     invariant @has_moved(old self, released, :released)
     decreases @actions.size
 
+    spec before = self
+    action = @release_next(now) else break
+    proof takes_its_turn(old self, before, released, action, now)
     released.push(action)
   }
 
-  prove every group: List<Id> {
-    if (old self).can_all_go(group, now) {
-      every id in group { @status(id) == :released }
-    }
-  } by {
-    left = group.filter(id => @actions.has(id))
-    schedules.one_goes_first(@schedule, left)
-    prove every id in left {
-      identical(@get(id), (old self).get(id)) and not @can_go(id, now)
-    }
-
-    prove every id in left {
-      any other in left { @schedule.waits_for(id, other) }
-    }
-
-    prove left.size == 0
-  }
-
+  proof leaves_no_group(old self, self, released, now)
   released
 }
 

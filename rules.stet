@@ -21,6 +21,46 @@ pub spec fn Queue.can_go_in_order(self, batch: [Action<T>], now: Moment) -> Bool
   }
 }
 
+// When an action matures or was fully approved, whichever is sooner.
+spec fn due<T: Owned>(action: Action<T>) -> Moment {
+  min(action.period_ends, action.approved_at else action.period_ends)
+}
+
+// The order of two actions that can both go.
+pub spec fn goes_before<T: Owned>(a: Action<T>, b: Action<T>) -> Bool {
+  due(a) < due(b) or (due(a) == due(b) and a.id < b.id)
+}
+
+// Whether none of these went ahead of an action that could have gone then, and whose turn it was.
+pub spec fn Queue.is_in_turn(self, batch: [Action<T>], now: Moment) -> Bool {
+  opaque
+  every j, action in batch { @is_first_after(batch[..j], action, now) }
+}
+
+spec fn Queue.is_first_after(self, gone: [Action<T>], action: Action<T>, now: Moment) -> Bool {
+  opaque
+  every id, rival in @actions {
+    if rival.is_ready(now)
+        and not is_among(id, gone)
+        and (every other in rival.draft.relies_on {
+          @status(other) == :released or is_among(other, gone)
+        }) {
+      not goes_before(rival, action)
+    }
+  }
+}
+
+spec fn is_among<T: Owned>(id: Id, batch: [Action<T>]) -> Bool {
+  any action in batch { action.id == id }
+}
+
+// Whether no action that can go now comes before this one.
+pub spec fn Queue.is_first(self, action: Action<T>, now: Moment) -> Bool {
+  every id, rival in @actions {
+    if @can_go(id, now) { not goes_before(rival, action) }
+  }
+}
+
 // Whether these actions are ready, and only wait for each other.
 pub spec fn Queue.can_all_go(self, group: [Id], now: Moment) -> Bool {
   every id in group {

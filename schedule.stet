@@ -50,6 +50,10 @@ pub fn Schedule.first(self) -> Upcoming? {
     if @time(id) is some(at) and @is_free(id) { result is some(first) and first.at <= at }
   }
 
+  claim every id: Id {
+    if result is some(first) and @time(id) == first.at and @is_free(id) { first.id <= id }
+  }
+
   (at, id) = (try @agenda.first()).key
   Upcoming { id, at }
 }
