@@ -1,7 +1,8 @@
 // Laws about several calls, each of which rules out a harm. They're worded from the side of the
 // person who'd be hurt, and use none of the terms in rules.stet.
 
-import ./grace { Draft, Id, Queue }
+import json
+import ./grace { Draft, Id, Queue, Saved }
 
 // Someone who has just pressed Send can undo it for the whole delay, however often releases run.
 pub fn undo_works(
@@ -59,6 +60,20 @@ pub fn nothing_is_stuck(edit queue: Queue<Int>, now: Moment) -> Bool {
   prove queue.can_all_go(waiting, now)
   _ = queue.release(now)
   waiting.all(id => queue.status(id) == :released)
+}
+
+// A program can always start again from its own save, and finds every action as it left it.
+pub fn restart_changes_nothing(queue: Queue<Int>) -> Queue<Int>? {
+  claim result is some(restored) and every id: Id {
+    restored.status(id) == queue.status(id) and identical(restored.get(id), queue.get(id))
+  }
+
+  Queue.restore(queue.save()) catch _ { return none }
+}
+
+// None of a save is lost on its way through JSON.
+pub proof fn json_loses_nothing(saved: Saved<Int>) {
+  claim json.is_copy(json.try_decode<Saved<Int>>(json.encode(saved)), saved)
 }
 
 pub type Move =

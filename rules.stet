@@ -117,6 +117,12 @@ pub spec fn Queue.is_saved_as(self, saved: Saved<T>) -> Bool {
     and every id: Id { @canceled.has(id) == saved.canceled.has(id) }
 }
 
+pub spec fn Saved.lists_each_once(self) -> Bool {
+  schedules.has_no_repeats(@canceled) and every j in 0..@waiting.size {
+    every i in 0..j { @waiting[i].id != @waiting[j].id }
+  }
+}
+
 spec fn is_listed_as<T: Owned>(waiting: Map<Id, Action<T>>, list: [Action<T>]) -> Bool {
   (every action in list { identical(waiting.get(action.id), some(action)) })
     and every id, _ in waiting {

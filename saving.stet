@@ -19,7 +19,7 @@ pub Damaged is Shown {
 }
 
 pub fn Queue.save<T: Owned + Copy>(self) -> Saved<T> {
-  claim @is_saved_as(result)
+  claim @is_saved_as(result) and result.lists_each_once()
 
   ids = @waiting()
   var waiting = List<Action<T>>()
@@ -37,6 +37,9 @@ pub fn Queue.save<T: Owned + Copy>(self) -> Saved<T> {
 // Fails if the saved actions don't fit together, as when two of them wait for each other.
 pub fn Queue.restore<T: Owned + Copy>(saved: Saved<T>) -> Queue<T> fails Damaged {
   claim if succeeds { result.is_saved_as(saved) }
+  claim every queue: Queue<T> {
+    if queue.is_saved_as(saved) and saved.lists_each_once() { succeeds }
+  }
 
   submitted = saved.submitted
   var canceled = Set<Id>()
@@ -70,6 +73,13 @@ pub fn Queue.restore<T: Owned + Copy>(saved: Saved<T>) -> Queue<T> fails Damaged
   }
 
   schedule = schedule_of(waiting)
+  prove every queue: Queue<T> {
+    if queue.is_saved_as(saved) { schedule.is_acyclic() }
+  } by {
+    prove every id: Id { identical(waiting.get(id), queue.get(id)) }
+    schedules.same_links(queue.schedule, schedule)
+  }
+
   if schedule.action_on_cycle() is some(id) { fail Damaged { id } }
   Queue { submitted, actions: waiting, canceled, schedule, by_subject }
 }

@@ -15,7 +15,14 @@ proof fn fewer_links(before: Index<Id>, after: Index<Id>) {
   }
 }
 
-// Nor can adding links to an action that waits for nothing.
+pub proof fn same_links(first: Schedule, second: Schedule) {
+  require every a: Id, b: Id { first.waits_for(a, b) == second.waits_for(a, b) }
+  claim if first.is_acyclic() { second.is_acyclic() }
+
+  fewer_links(first.prerequisites, second.prerequisites)
+}
+
+// Adding links to an action that waits for nothing can't tie a knot.
 proof fn links_to_free_action(before: Index<Id>, after: Index<Id>, free: Id) {
   require not after.has_key(free)
   require every a: Id, b: Id {
