@@ -348,6 +348,7 @@ pub fn Queue.release_next(edit self, now: Moment) -> Action<T>? {
 
 // Releases every action that can go now, in the order in which to carry them out.
 pub fn Queue.release(edit self, now: Moment) -> List<Action<T>> {
+  claim terminates
   claim every id: Id { not @can_go(id, now) }
   claim (old self).can_go_in_order(result, now)
   claim (old self).is_in_turn(result, now)
