@@ -162,6 +162,22 @@ fn checked_ids(actions: [grace.Action<Int>], model: Model) -> List<Id> {
   actions.map(action => action.id)
 }
 
+// How many links each canceled action is from the first, by the shortest way.
+fn distances(canceled: [grace.Action<Int>]) -> List<Int> {
+  var reached = canceled.first_items(1).map(action => action.id)
+  var found = List.filled(canceled.size, 0)
+  for distance in 1..canceled.size {
+    nearer = copy reached
+    for index, action in canceled {
+      if nearer.has(action.id) or not action.draft.relies_on.any(on => nearer.has(on)) { continue }
+      reached.push(action.id)
+      found[index] = distance
+    }
+  }
+
+  found
+}
+
 fn apply(edit queue: Queue<Int>, model: Model, step: Step, now: Moment) -> List<Id> {
   match step {
     :submit(draft, delay, approvers) => return [queue.submit(draft, delay, now, approvers)]
@@ -179,6 +195,7 @@ fn apply(edit queue: Queue<Int>, model: Model, step: Step, now: Moment) -> List<
       }
 
       expect preview.subjects == subjects
+      expect distances(canceled).is_sorted()
       return preview.actions.sorted()
     }
     :release_next => if queue.release_next(now) is some(action) {
