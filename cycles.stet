@@ -134,7 +134,6 @@ fn reach(links: Index<Id>, starts: [Id], limit: Size) -> Set<Id>? {
 
   var found = Set.of(starts), next = 0, left = limit
   while next < found.size {
-    invariant 0 <= next <= found.size and every id in starts { found.has(id) }
     invariant every i in 0..next {
       every b: Id {
         if links.has(found.key_at(i), b) { found.has(b) }

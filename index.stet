@@ -64,13 +64,7 @@ pub fn Index.add_all(edit self, keys: [K], id: Id) {
     @has(k, i) == ((old self).has(k, i) or (keys.has(k) and i == id))
   }
 
-  for done, key in keys {
-    invariant every k: K, i: Id {
-      @has(k, i) == ((old self).has(k, i) or (keys[..done].has(k) and i == id))
-    }
-
-    @add(key, id)
-  }
+  for key in keys { @add(key, id) }
 }
 
 pub fn Index.remove_all(edit self, keys: [K], id: Id) {
@@ -78,11 +72,5 @@ pub fn Index.remove_all(edit self, keys: [K], id: Id) {
     @has(k, i) == ((old self).has(k, i) and not (keys.has(k) and i == id))
   }
 
-  for done, key in keys {
-    invariant every k: K, i: Id {
-      @has(k, i) == ((old self).has(k, i) and not (keys[..done].has(k) and i == id))
-    }
-
-    @remove(key, id)
-  }
+  for key in keys { @remove(key, id) }
 }

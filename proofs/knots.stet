@@ -9,17 +9,11 @@ proof fn fewer_links(before: Index<Id>, after: Index<Id>) {
   }
 
   claim if has_no_knot(before) { has_no_knot(after) }
-
-  prove every ids: List<Id> {
-    if is_knot(after, ids) { is_knot(before, ids) }
-  }
 }
 
 pub proof fn same_links(first: Schedule, second: Schedule) {
   require every a: Id, b: Id { first.waits_for(a, b) == second.waits_for(a, b) }
   claim if first.is_acyclic() { second.is_acyclic() }
-
-  fewer_links(first.prerequisites, second.prerequisites)
 }
 
 // Adding links to an action that waits for nothing can't tie a knot.
@@ -30,10 +24,6 @@ proof fn links_to_free_action(before: Index<Id>, after: Index<Id>, free: Id) {
   }
 
   claim if has_no_knot(before) { has_no_knot(after) }
-
-  prove every ids: List<Id> {
-    if is_knot(after, ids) { is_knot(before, ids) }
-  }
 }
 
 // If every link leads to an action that has one too, then those actions are a knot.
@@ -66,8 +56,6 @@ proof fn one_way_links(links: Index<Id>, id: Id, added: [Id], is_behind: fn(Id) 
     prove every ids: List<Id> { not would_be_knot(links, id, added, ids) } by {
       ahead = ids.filter(other => not is_behind(other))
       prove not is_knot(links, ids) and not is_knot(links, ahead)
-      prove if would_be_knot(links, id, added, ids) and ahead.size > 0 { is_knot(links, ahead) }
-      prove if would_be_knot(links, id, added, ids) and ahead.size == 0 { is_knot(links, ids) }
     }
   }
 }
@@ -84,14 +72,6 @@ proof fn only_new_links_matter(links: Index<Id>, id: Id, all: [Id], added: [Id])
   require every other in all { links.has(id, other) or added.has(other) }
   claim if would_have_no_knot(links, id, added) { would_have_no_knot(links, id, all) }
   claim if has_no_knot(links) and added.size == 0 { would_have_no_knot(links, id, all) }
-
-  prove every ids: List<Id> {
-    if would_be_knot(links, id, all, ids) { would_be_knot(links, id, added, ids) }
-  }
-
-  prove every ids: List<Id> {
-    if would_be_knot(links, id, all, ids) and added.size == 0 { is_knot(links, ids) }
-  }
 }
 
 proof fn allowed_links(before: Index<Id>, after: Index<Id>, id: Id, added: [Id]) {
@@ -100,10 +80,6 @@ proof fn allowed_links(before: Index<Id>, after: Index<Id>, id: Id, added: [Id])
   }
 
   claim if would_have_no_knot(before, id, added) { has_no_knot(after) }
-
-  prove every ids: List<Id> {
-    if is_knot(after, ids) { would_be_knot(before, id, added, ids) }
-  }
 }
 
 // In any group of actions, there's one that waits for none of the others.
@@ -112,6 +88,4 @@ pub proof fn one_goes_first(schedule: Schedule, ids: List<Id>) {
   claim ids.size == 0 or any a in ids {
     every b in ids { not schedule.waits_for(a, b) }
   }
-
-  prove not is_knot(schedule.prerequisites, ids)
 }
