@@ -12,6 +12,8 @@
 - **When is it too late?** Once the action has been released, and not as soon as its period is over.
 - **Can an edit change the delay or the approvers?** No, since that would be an early release that
   nobody approved.
+- **Does a save have to stand up to tampering?** No. It has no checksum, so an action that's deleted
+  from it reads as released, and its dependents can go. Keeping it intact is up to the caller.
 
 ## Rules that always hold
 1. Nothing takes effect before its period is over, unless all of its approvers agreed.
@@ -21,7 +23,9 @@
 5. A cancellation takes the action and all that relies on it, just as previewed, or else says that
    it's too late and changes nothing.
 6. Nothing takes effect twice, or after it was canceled.
-7. Nothing is lost: an action that has matured, and that nothing holds back, is released.
+7. Nothing is lost: an action that has matured, and that nothing holds back, is released. Actions
+   never wait for each other.
+8. A queue's own save can always be restored, and has every action as it was.
 
 ## Other rules that a user would notice
 - An action can go at the very moment that its period ends. A delay of zero is allowed, and a negative
@@ -42,5 +46,4 @@
 - If the clock is set back, releases wait for it to catch up, and an edit never ends a period sooner.
 - Ids and revisions count up to 2^56, which only a made-up save can bring within reach. A submit or
   an edit that would go past that is refused with `:out_of_numbers`, and the rest of the queue works.
-- A save that has lost a field is refused, even if it's one that a caller may leave out of a draft.
 - Parties and subjects are compared byte for byte.
