@@ -37,3 +37,45 @@ fn main() {
   _ = Queue.restore(queue.save())
 }
 STET
+
+release every_call <<'STET'
+import local/grace { Draft, Queue, Saved }
+import bytes { Anywhere, Bytes }
+import json { Json }
+
+data Transfer is Json, Bytes { to: Text, amount: F64, notes: Map<Text, Text> = Map() }
+unique type Voucher { number: Int }
+
+fn use<T: Owned>(take first: T, take edited: T, take second: T) -> Queue<T> {
+  var queue = Queue<T>.new()
+  now = Clock.now()
+  id = queue.submit(Draft { payload: first, subjects: ["inbox"] }, 1h, now, ["ann"])
+  other = queue.submit(Draft { payload: second, relies_on: [id] }, 1h, now)
+  queue.revise(id, Draft { payload: edited }, now)
+  queue.object(id, "bo", "wait")
+  queue.approve(id, "ann", queue.get(id)?.revision else 0, now)
+  Console.print("{queue.withdraw_objection(id, "bo")} {queue.upcoming()?.at == now}")
+  Console.print("{queue.waiting()} {queue.affecting("inbox")} {queue.status(id) == :waiting}")
+  Console.print("{queue.preview_cancel(other).actions} {queue.cancel(other).size}")
+  Console.print("{queue.release_next(now)?.id == id} {queue.release(now).size}")
+  queue
+}
+
+fn use_and_restart<T: Json + Bytes<Anywhere> + Copy + Owned>(payload: T) {
+  saved = use(payload, payload, payload).save()
+  _ = Queue.restore(json.decode_saved<Saved<T>>(json.encode(saved)))
+  _ = Queue.restore(bytes.try_decode<Saved<T>>(bytes.encode(saved)) else panic("it was just saved"))
+}
+
+fn main() {
+  use_and_restart<Text>("send")
+  use_and_restart<Int?>(none)
+  use_and_restart(Transfer { to: "bo", amount: 1.5 })
+  _ = use(Voucher { number: 1 }, Voucher { number: 2 }, Voucher { number: 3 })
+}
+STET
+
+# A call that's added later has to be tried too.
+for call in $(sed -n 's/^pub fn Queue\.\([a-z_]*\).*/\1/p' ./*.stet); do
+  grep -q "\.$call(" "$work/every_call/src/main.stet" || { echo "every_call lacks $call"; exit 1; }
+done
