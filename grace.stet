@@ -172,13 +172,14 @@ pub fn Queue.revise(edit self, id: Id, take draft: Draft<T>, now: Moment) fails 
 
   @check_waiting(id)
   prerequisites = @still_waiting(draft.relies_on)
-  if @actions[id].revision == Size.largest() { fail :out_of_numbers }
+  edit action = @actions[id]
+  if action.revision == Size.largest() { fail :out_of_numbers }
   if @schedule.first_circular(id, prerequisites) is some(other) { fail :circular(other) }
-  @by_subject.remove_all(@actions[id].draft.subjects, id)
+  @by_subject.remove_all(action.draft.subjects, id)
   @by_subject.add_all(draft.subjects, id)
-  @actions[id].revise(draft, now)
+  action.revise(draft, now)
   @schedule.set_prerequisites(id, prerequisites)
-  @schedule.set_time(id, @actions[id].ready_at())
+  @schedule.set_time(id, action.ready_at())
 }
 
 // Holds an action back until this party withdraws. Its period keeps running. If the party already
@@ -194,8 +195,9 @@ pub fn Queue.object(edit self, id: Id, party: Str, reason: Str) fails Refusal {
   }
 
   @check_waiting(id)
-  @actions[id].object(party, reason)
-  @schedule.set_time(id, @actions[id].ready_at())
+  edit action = @actions[id]
+  action.object(party, reason)
+  @schedule.set_time(id, action.ready_at())
 }
 
 // Withdraws this party's objection and nobody else's. Returns whether they had one.
@@ -211,8 +213,9 @@ pub fn Queue.withdraw_objection(edit self, id: Id, party: Str) -> Bool fails Ref
   }
 
   @check_waiting(id)
-  had_objected = @actions[id].withdraw_objection(party)
-  @schedule.set_time(id, @actions[id].ready_at())
+  edit action = @actions[id]
+  had_objected = action.withdraw_objection(party)
+  @schedule.set_time(id, action.ready_at())
   had_objected
 }
 
@@ -234,8 +237,9 @@ pub fn Queue.approve(edit self, id: Id, party: Str, revision: Int, now: Moment) 
   }
 
   @check_waiting(id)
-  @actions[id].approve(party, revision, now)
-  @schedule.set_time(id, @actions[id].ready_at())
+  edit action = @actions[id]
+  action.approve(party, revision, now)
+  @schedule.set_time(id, action.ready_at())
 }
 
 // Says what `cancel` would take if it were called now, or fails as it would.
@@ -267,7 +271,7 @@ pub fn Queue.preview_cancel(self, id: Id) -> Preview fails Refusal {
         == any earlier in taken[..done] { affects_in(@actions, earlier, subject) }
     }
 
-    subjects.extend(@actions[other].draft.subjects)
+    subjects.extend(@known(other).draft.subjects)
   }
 
   Preview { actions: taken, subjects: subjects.into_list() }
@@ -374,6 +378,14 @@ pub fn Queue.release(edit self, now: Moment) -> List<Action<T>> {
 
   proof leaves_no_group(old self, self, released, now)
   released
+}
+
+// Returns an action that's known to be waiting. An index would leave a guard that takes claims to
+// prove, and every importer's release would have to prove them again.
+fn Queue.known(self, id: Id) -> read Action<T> {
+  proved require @actions.has(id)
+
+  @actions.get(id) else panic("the action is waiting")
 }
 
 // Takes out a waiting action, which then counts as released.

@@ -28,7 +28,13 @@ pub fn Index.keys(self) -> List<K> {
 }
 
 // Returns one of a key's ids, without looking at the rest.
-pub fn Index.any_id(self, key: K) -> Id? { (try @groups.get(key)).key_at(0) }
+pub fn Index.any_id(self, key: K) -> Id? {
+  claim never panics
+
+  group = try @groups.get(key)
+  if group.is_empty() { panic("a key is dropped with its last id") }
+  group.key_at(0)
+}
 
 pub fn Index.count(self, key: K) -> Size { @groups.get(key)?.size else 0 }
 

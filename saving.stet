@@ -27,7 +27,7 @@ pub fn Queue.save<T: Owned + Copy>(self) -> Saved<T> {
     invariant waiting.size == done
     invariant every i, action in waiting { identical(@get(ids[i]), some(action)) }
 
-    waiting.push(@actions[id])
+    waiting.push(@known(id))
   }
 
   prove every i, id in ids { waiting[i].id == id }
