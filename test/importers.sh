@@ -79,3 +79,16 @@ STET
 for call in $(sed -n 's/^pub fn Queue\.\([a-z_]*\).*/\1/p' ./*.stet); do
   grep -q "\.$call(" "$work/every_call/src/main.stet" || { echo "every_call lacks $call"; exit 1; }
 done
+
+# A claim of the importer's own has its release prove the package's claims again, for its payload.
+release claims <<'STET'
+import local/grace { Draft, Id, Queue }
+
+fn restart(queue: Queue<Text>) -> Queue<Text>? {
+  claim result is some(restored) and every id: Id { restored.status(id) == queue.status(id) }
+
+  Queue.restore(queue.save()) catch _ { return none }
+}
+
+fn main() { _ = restart(Queue<Text>.new()) }
+STET
