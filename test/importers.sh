@@ -1,22 +1,7 @@
 #!/usr/bin/env bash
 # Releases programs that have added this package, as its users do. A release of theirs checks the
 # package again, for their payloads, and can fail where our own proofs pass.
-set -euo pipefail
-
-package=$PWD
-work=$(mktemp -d)
-trap 'rm -rf "$work"' EXIT
-
-# Releases and runs the program on standard input.
-release() (
-  stet new "$work/$1" tool empty > /dev/null
-  cd "$work/$1"
-  cat > src/main.stet
-  stet add "$package" local/grace > /dev/null
-  stet accept > /dev/null
-  stet release
-  out/main
-)
+source test/importing.bash
 
 release edits <<'STET'
 import local/grace { Draft, Queue }
@@ -75,10 +60,7 @@ fn main() {
 }
 STET
 
-# A call that's added later has to be tried too.
-for call in $(sed -n 's/^pub fn Queue\.\([a-z_]*\).*/\1/p' ./*.stet); do
-  grep -q "\.$call(" "$work/every_call/src/main.stet" || { echo "every_call lacks $call"; exit 1; }
-done
+check_makes_every_call every_call
 
 # A claim of the importer's own has its release prove the package's claims again, for its payload.
 release claims <<'STET'

@@ -1,0 +1,24 @@
+# Helpers for the scripts that release an importer. They run from the top of the package.
+set -euo pipefail
+
+package=$PWD
+work=$(mktemp -d)
+trap 'rm -rf "$work"' EXIT
+
+# Releases and runs the program on standard input.
+release() (
+  stet new "$work/$1" tool empty > /dev/null
+  cd "$work/$1"
+  cat > src/main.stet
+  stet add "$package" local/grace > /dev/null
+  stet accept > /dev/null
+  stet release
+  out/main
+)
+
+# Fails unless that program makes every call, so that one which is added later is tried too.
+check_makes_every_call() {
+  for call in $(sed -n 's/^pub fn Queue\.\([a-z_]*\).*/\1/p' ./*.stet); do
+    grep -q "\.$call(" "$work/$1/src/main.stet" || { echo "$1 doesn't call $call"; exit 1; }
+  done
+}
