@@ -79,6 +79,14 @@ fn link(linking: Linking) {
   if released != expected { fail Wrong { run: linking.name, step: "release" } }
 }
 
+fn approve_by_all() {
+  var queue = Queue<Int>.new()
+  parties = List.filled_by(count, index => "party {index}")
+  id = queue.submit(Draft { payload: 1 }, 1h, start, parties)
+  for party in parties { queue.approve(id, party, 1, start) }
+  if queue.release(start).size != 1 { fail Wrong { run: "approvers", step: "release" } }
+}
+
 fn check_time(run_name: Str, began: MonotonicTime) {
   elapsed = Clock.monotonic() - began
   Console.print("{run_name}: {elapsed}")
@@ -97,4 +105,8 @@ fn main() {
     link(linking)
     check_time(linking.name, began)
   }
+
+  began = Clock.monotonic()
+  approve_by_all()
+  check_time("approvers", began)
 }
