@@ -14,6 +14,9 @@ type Shape = separate | chain | fan_out | fan_in
 // Ways to add links by editing. The search for a cycle has to stay short in each.
 type Linking = onto_next | onto_previous | hub
 
+// The order in which an action's approvers act.
+type Order = last_to_first | first_to_last
+
 data Wrong { run: Text, step: Text }
 
 fn relies_on(shape: Shape, number: Int) -> List<Id> {
@@ -79,12 +82,35 @@ fn link(linking: Linking) {
   if released != expected { fail Wrong { run: linking.name, step: "release" } }
 }
 
-fn approve_by_all() {
-  var queue = Queue<Int>.new()
-  parties = List.filled_by(count, index => "party {index}")
-  id = queue.submit(Draft { payload: 1 }, 1h, start, parties)
-  for party in parties { queue.approve(id, party, 1, start) }
-  if queue.release(start).size != 1 { fail Wrong { run: "approvers", step: "release" } }
+// One action is large in every way that it can be, and each party then makes each small call on it.
+// None of those may look at the other parties, or at the action's subjects or links.
+fn crowd(order: Order) {
+  var queue = Queue<Int>.new(), parties = List.filled_by(count, index => "party {index}")
+  links = List.filled_by(count, number => queue.submit(Draft { payload: number }, 1s, start))
+  id = queue.submit(Draft { payload: 0, subjects: parties, relies_on: links }, 1h, start, parties)
+  if order == :last_to_first { parties.reverse() }
+
+  for party in parties { queue.object(id, party, "wait") }
+  for _ in 0..2 {
+    for party in parties { queue.approve(id, party, 1, start) }
+  }
+
+  for party in parties {
+    _ = queue.withdraw_objection(id, party)
+    if queue.get(id)?.approvals.size != count or queue.affecting(party) != [id] {
+      fail Wrong { run: order.name, step: "lookup" }
+    }
+  }
+
+  for revision in 2..=count {
+    queue.revise(id, Draft { payload: revision }, start)
+    queue.approve(id, parties[0], revision, start)
+  }
+
+  for party in parties { queue.approve(id, party, count, start) }
+  if queue.release(start).map(action => action.id) != [id] {
+    fail Wrong { run: order.name, step: "release" }
+  }
 }
 
 fn check_time(run_name: Str, began: MonotonicTime) {
@@ -106,7 +132,9 @@ fn main() {
     check_time(linking.name, began)
   }
 
-  began = Clock.monotonic()
-  approve_by_all()
-  check_time("approvers", began)
+  for order in Order.all {
+    began = Clock.monotonic()
+    crowd(order)
+    check_time(order.name, began)
+  }
 }
