@@ -141,7 +141,14 @@ internal fn Action.approve(edit self, party: Str, revision: Int, now: Moment) {
   if not @approvers.has(party) { fail Refusal.not_an_approver }
   if revision != @revision { fail Refusal.wrong_revision(@revision) }
   @approvals.add(party)
-  if @approved_at is none and @approvals.has_all(@approvers) { @approved_at = now }
+
+  // Only approvers are among the approvals, so counting shows whether any is missing.
+  proof pigeonhole(@approvals.keys(), name => name, @approvers.keys())
+  proof if @is_approved() {
+    pigeonhole(@approvers.keys(), name => name, @approvals.keys())
+  }
+
+  if @approved_at is none and @approvals.size == @approvers.size { @approved_at = now }
 }
 
 internal fn Action.revise(edit self, take draft: Draft<T>, now: Moment) {
