@@ -25,11 +25,10 @@ fn carry_out(edit queue: Queue<Task>, now: Moment) {
   for action in queue.release(now) { Console.print("  Done: {describe(action.draft.payload)}") }
 }
 
+fn load(text: Str) -> Queue<Task> { Queue.restore(json.decode<Saved<Task>>(text)) }
+
 // A real program keeps the text in a file.
-fn restart(edit queue: Queue<Task>) {
-  text = json.encode(queue.save())
-  queue = Queue.restore(json.decode<Saved<Task>>(text))
-}
+fn restart(edit queue: Queue<Task>) { queue = load(json.encode(queue.save())) }
 
 fn undo_a_send(edit queue: Queue<Task>, now: Moment) {
   Console.print("Ann sends a reply that archives its thread, and then presses Undo.")

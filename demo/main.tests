@@ -24,3 +24,13 @@ test "the demo tells its story" {
   code = with Console = edit stdout, Log = FakeLog.new() { main() }
   expect code == 0 and stdout.out.utf8_lossy() == "{story}\n"
 }
+
+test "a save from a later version isn't read as if it said less" {
+  var queue = Queue<Task>.new()
+  _ = queue.submit(Draft { payload: :empty_trash }, 0s, Moment.epoch())
+  text = json.encode(queue.save())
+  expect load(text).waiting().size == 1
+
+  field = each(`"submitted":`, `"revision":`, `"payload":`)
+  expect load(text.replace(field, `"only_older_than_days":30,` + field)) fails json.Error { .. }
+}
