@@ -74,6 +74,7 @@ pub fn restart_changes_nothing(queue: Queue<Int>) -> Queue<Int>? {
 // None of a save is lost on its way through JSON.
 pub proof fn json_loses_nothing(saved: Saved<Int>) {
   claim json.is_copy(json.try_decode<Saved<Int>>(json.encode(saved)), saved)
+  claim json.is_copy(some(json.decode_saved<Saved<Int>>(json.encode(saved))), saved)
 }
 
 pub type Move =

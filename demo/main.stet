@@ -25,7 +25,7 @@ fn carry_out(edit queue: Queue<Task>, now: Moment) {
   for action in queue.release(now) { Console.print("  Done: {describe(action.draft.payload)}") }
 }
 
-fn load(text: Str) -> Queue<Task> { Queue.restore(json.decode<Saved<Task>>(text)) }
+fn load(text: Str) -> Queue<Task> { Queue.restore(json.decode_saved<Saved<Task>>(text)) }
 
 // A real program keeps the text in a file.
 fn restart(edit queue: Queue<Task>) { queue = load(json.encode(queue.save())) }

@@ -1,7 +1,7 @@
 import bytes { Bytes }
 import codec
 import grace { Damaged, Draft, Id, Queue, Saved }
-import json
+import json { Json }
 import ./helpers { add, at, released }
 
 fn from_json(text: Str) -> Queue<Text> { Queue.restore(json.decode<Saved<Text>>(text)) }
@@ -36,6 +36,8 @@ fn busy_queue() -> Queue<Text> {
 
 expect json.encode(busy_queue().save()) == saved_json
 expect codec.hex(bytes.encode(busy_queue().save())) == saved_hex
+
+expect json.decode_saved<Saved<Text>>(saved_json) == busy_queue().save()
 
 expect codec.from_hex(saved_hex) is some(saved)
   and bytes.try_decode<Saved<Text>>(saved) == busy_queue().save()
@@ -131,6 +133,16 @@ test "a purge can't get ahead of its backup by losing what it relies on" {
   left = each("", `,"relies_on":null`, `,"relies_on":[1],"relies_on":[]`)
   text = json.encode(queue.save()).replace(`,"relies_on":[1]`, left)
   expect from_json(text) fails json.Error { .. }
+}
+
+data Purge is Json { folder: Text }
+data LaterPurge is Json { folder: Text, only_older_than_days: Int? = none }
+
+test "after a rollback, a payload isn't carried out without the limit that it was given" {
+  var queue = Queue<LaterPurge>.new()
+  payload = LaterPurge { folder: "trash", only_older_than_days: 30 }
+  _ = queue.submit(Draft { payload }, 1h, at(0s))
+  expect json.decode_saved<Saved<Purge>>(json.encode(queue.save())) fails json.Error { .. }
 }
 
 data NoLinks is Bytes { payload: Text, subjects: List<Text> }
