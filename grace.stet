@@ -62,6 +62,9 @@ pub type Queue<T: Owned> {
       if (old self).status(id) is :released | :canceled { @status(id) == (old self).status(id) }
     }
   }
+  // These hold for any call that's added later, too.
+  claim every pub method { @releases_none_held(old self) }
+  claim every pub method { @edits_start_afresh(old self) }
 
 pub fn Queue.new() -> Queue<T> {
   Queue {

@@ -21,6 +21,29 @@ pub spec fn Queue.can_go_in_order(self, batch: [Action<T>], now: Moment) -> Bool
   }
 }
 
+// Whether each action released since then had no objection, and left none behind that it relies on.
+pub spec fn Queue.releases_none_held(self, before: Queue<T>) -> Bool {
+  every id: Id {
+    if before.get(id) is some(was) and @status(id) == :released {
+      was.objections.size == 0
+        and every other in was.draft.relies_on { @status(other) == :released }
+    }
+  }
+}
+
+// Whether each action that's still waiting has its terms and no less of its period, and has no
+// approval of another draft.
+pub spec fn Queue.edits_start_afresh(self, before: Queue<T>) -> Bool {
+  every id: Id {
+    if before.get(id) is some(was) and @get(id) is some(action) {
+      action.same_terms(was)
+        and action.period_ends >= was.period_ends
+        and (identical(action.draft, was.draft)
+          or (action.approvals.size == 0 and action.revision > was.revision))
+    }
+  }
+}
+
 // When an action matures or was fully approved, whichever is sooner.
 spec fn due<T: Owned>(action: Action<T>) -> Moment {
   min(action.period_ends, action.approved_at else action.period_ends)
