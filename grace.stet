@@ -67,6 +67,8 @@ pub type Queue<T: Owned> {
   claim every pub method { @edits_start_afresh(old self) }
 
 pub fn Queue.new() -> Queue<T> {
+  claim every id: Id { result.status(id) is none }
+
   Queue {
     submitted: 0,
     actions: Map(),
@@ -117,6 +119,7 @@ pub fn Queue.submit(
     == (delay >= 0s
       and (old self).can_rely_on((old draft).relies_on)
       and old @submitted < Size.largest())
+  claim never fails :too_late(_)
   claim if fails { identical(self, old self) }
   claim if succeeds {
     (old self).status(result) is none
@@ -161,6 +164,7 @@ pub fn Queue.revise(edit self, id: Id, take draft: Draft<T>, now: Moment) fails 
     (old draft).relies_on.has(other) and (old self).taken_with(id).has(other)
   }
 
+  claim if fails :too_late(other) { (old self).status(other) == :released }
   claim if fails { identical(self, old self) } else { @same_except(old self, id) }
   claim if succeeds {
     (old self).get(id) is some(was)
@@ -189,6 +193,7 @@ pub fn Queue.revise(edit self, id: Id, take draft: Draft<T>, now: Moment) fails 
 // objects, this replaces their reason.
 pub fn Queue.object(edit self, id: Id, party: Str, reason: Str) fails Refusal {
   claim succeeds == ((old self).status(id) == :waiting)
+  claim if fails :too_late(other) { (old self).status(other) == :released }
   claim if fails { identical(self, old self) } else { @same_except(old self, id) }
   claim if succeeds {
     (old self).get(id) is some(was)
@@ -206,6 +211,7 @@ pub fn Queue.object(edit self, id: Id, party: Str, reason: Str) fails Refusal {
 // Withdraws this party's objection and nobody else's. Returns whether they had one.
 pub fn Queue.withdraw_objection(edit self, id: Id, party: Str) -> Bool fails Refusal {
   claim succeeds == ((old self).status(id) == :waiting)
+  claim if fails :too_late(other) { (old self).status(other) == :released }
   claim if fails { identical(self, old self) } else { @same_except(old self, id) }
   claim if succeeds {
     (old self).get(id) is some(was)
@@ -229,6 +235,7 @@ pub fn Queue.withdraw_objection(edit self, id: Id, party: Str) -> Bool fails Ref
 pub fn Queue.approve(edit self, id: Id, party: Str, revision: Int, now: Moment) fails Refusal {
   claim succeeds
     == ((old self).get(id) is some(was) and was.approvers.has(party) and revision == was.revision)
+  claim if fails :too_late(other) { (old self).status(other) == :released }
   claim if fails { identical(self, old self) } else { @same_except(old self, id) }
   claim if succeeds {
     (old self).get(id) is some(was)
@@ -431,6 +438,7 @@ fn Queue.taken_with(self, id: Id) -> List<Id> fails Refusal {
 // Checks that a draft may rely on these actions, and returns those that it has to wait for.
 fn Queue.still_waiting(self, relies_on: [Id]) -> List<Id> fails Refusal {
   claim succeeds == @can_rely_on(relies_on)
+  claim never fails :too_late(_)
   claim if succeeds {
     every id: Id { result.has(id) == (relies_on.has(id) and @actions.has(id)) }
   }
