@@ -78,13 +78,17 @@ pub proof fn json_loses_nothing(saved: Saved<Int>) {
 }
 
 pub type Move =
+  | submit(Draft<Int>, Duration, List<Text>)
   | revise(Id, Draft<Int>)
+  | object(Id, Text)
   | approve(Id, Text, Int)
   | withdraw(Id, Text)
   | cancel(Id)
+  | release_next
   | release
+  | restart
 
-// Nothing that other people do gets an action past Ann's objection.
+// Nothing that other people do gets an action past Ann's objection, and nor does a restart.
 pub fn objection_stands(
   edit queue: Queue<Int>,
   id: Id,
@@ -99,13 +103,17 @@ pub fn objection_stands(
       or (queue.get(id) is some(action) and action.objections.has(ann))
 
     match move {
+      :submit(draft, delay, approvers) => _ = queue.submit(draft, delay, now, approvers) catch _ {}
       :revise(other, draft) => queue.revise(other, draft, now) catch _ {}
+      :object(other, party) => queue.object(other, party, "me too") catch _ {}
       :approve(other, party, revision) => queue.approve(other, party, revision, now) catch _ {}
       :withdraw(other, party) => if party != ann {
         _ = queue.withdraw_objection(other, party) catch _ {}
       }
       :cancel(other) => _ = queue.cancel(other) catch _ {}
-      :release => _ = queue.release(now)
+      :release_next => if queue.release_next(now)?.id == id { return false }
+      :release => if queue.release(now).any(action => action.id == id) { return false }
+      :restart => queue = Queue.restore(queue.save()) catch _ { return false }
     }
   }
 
