@@ -140,6 +140,8 @@ fn reach(links: Index<Id>, starts: [Id], limit: Size) -> Set<Id>? {
       }
     }
 
+    decreases Size.largest() - next  // Each action is found once, and looked at once.
+
     current = found.key_at(next)
     left = try Size.of(left - links.count(current))
     found.extend(links.ids(current))

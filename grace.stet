@@ -150,6 +150,7 @@ pub fn Queue.submit(
 
 // Edits an action, which restarts its period and clears its approvals. Its objections stay open.
 pub fn Queue.revise(edit self, id: Id, take draft: Draft<T>, now: Moment) fails Refusal {
+  claim terminates
   claim if (old self).get(id) is some(was) and (old self).can_rely_on((old draft).relies_on) {
     if was.revision < Size.largest() {
       succeeds or fails :circular(_)
@@ -254,6 +255,7 @@ pub fn Queue.approve(edit self, id: Id, party: Str, revision: Int, now: Moment) 
 
 // Says what `cancel` would take if it were called now, or fails as it would.
 pub fn Queue.preview_cancel(self, id: Id) -> Preview fails Refusal {
+  claim terminates
   claim match @status(id) {
     none => fails :unknown(_)
     :released => fails :too_late(_)
@@ -290,6 +292,7 @@ pub fn Queue.preview_cancel(self, id: Id) -> Preview fails Refusal {
 // Cancels an action and all that rely on it, directly or through others, and returns them. It's
 // only too late once the action has been released. Canceling again succeeds, and returns nothing.
 pub fn Queue.cancel(edit self, id: Id) -> List<Action<T>> fails Refusal {
+  claim terminates
   claim match (old self).status(id) {
     none => fails :unknown(_)
     :released => fails :too_late(_)

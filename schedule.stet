@@ -153,6 +153,8 @@ pub fn Schedule.with_dependents(self, id: Id) -> List<Id> {
       }
     }
 
+    decreases Size.largest() - next  // Each action is found once, and looked at once.
+
     current = found[next]
     dependents = @dependents.ids(current)
     for done, dependent in dependents {
