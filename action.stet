@@ -4,7 +4,8 @@ import bytes { Bytes }
 import json { Json }
 import time
 
-// Names an action in the queue that it was submitted to. Ids rise from 1, and are never reused.
+// Names an action in the queue that it was submitted to. Ids rise from 1, and are never reused,
+// except that a restored queue doesn't know of those that were given out after its save.
 pub type Id = distinct Int
 
 // Whether these are in the order of submission, with none there twice.
