@@ -65,6 +65,7 @@ pub type Queue<T: Owned> {
   // These hold for any call that's added later, too.
   claim every pub method { @releases_none_held(old self) }
   claim every pub method { @edits_start_afresh(old self) }
+  claim every pub method { @edits_reach_dependents(old self) }
 
 pub fn Queue.new() -> Queue<T> {
   claim every id: Id { result.status(id) is none }

@@ -47,6 +47,31 @@ pub fn edit_cannot_sneak_out(
   queue.release(now).all(action => action.id != id)
 }
 
+// A purge relies on a backup, through any chain of actions. Once the backup is edited, the purge
+// can't go early on approvals that were given before, even if one of them arrives after the edit.
+pub fn approval_is_for_one_plan(
+  edit queue: Queue<Int>,
+  chain: List<Id>,
+  draft: Draft<Int>,
+  party: Text,
+  edited: Moment,
+  now: Moment,
+) -> Bool {
+  proved require chain.size > 1 and every i in 1..chain.size {
+    queue.get(chain[i]) is some(action) and action.draft.relies_on.has(chain[i - 1])
+  }
+
+  claim result
+
+  backup = chain[0]
+  purge = chain[chain.size - 1]
+  seen = copy queue.get(purge) else return false
+  if now >= seen.period_ends { return true }
+  queue.revise(backup, draft, edited) catch _ { return true }
+  queue.approve(purge, party, seen.revision, edited) catch _ {}
+  queue.release(now).all(action => action.id != purge)
+}
+
 // However actions were edited to rely on each other, none is stuck for good. Once nobody objects
 // and the periods are over, they all go.
 pub fn nothing_is_stuck(edit queue: Queue<Int>, now: Moment) -> Bool {

@@ -44,6 +44,32 @@ pub spec fn Queue.edits_start_afresh(self, before: Queue<T>) -> Bool {
   }
 }
 
+// Whether these actions are waiting, and each relies on the one before it.
+pub spec fn Queue.is_chain(self, ids: [Id]) -> Bool {
+  ids.size > 0
+    and @actions.has(ids[0])
+    and every i in 1..ids.size { waits_in(@actions, ids[i], ids[i - 1]) }
+}
+
+// Whether each action that has another draft since then has cost its dependents their approvals.
+pub spec fn Queue.edits_reach_dependents(self, before: Queue<T>) -> Bool {
+  every chain: List<Id> {
+    if before.is_chain(chain)
+        and before.get(chain[0]) is some(was)
+        and @get(chain[0]) is some(action)
+        and not identical(action.draft, was.draft) {
+      every id in chain { @has_no_approval_from(before, id) }
+    }
+  }
+}
+
+// Whether no approval of an action as it was then can count, even one that's still on its way.
+pub spec fn Queue.has_no_approval_from(self, before: Queue<T>, id: Id) -> Bool {
+  if before.get(id) is some(was) and @get(id) is some(action) and action.approvers.size > 0 {
+    action.approvals.size == 0 and action.revision > was.revision
+  }
+}
+
 // When an action matures or was fully approved, whichever is sooner.
 spec fn due<T: Owned>(action: Action<T>) -> Moment {
   min(action.period_ends, action.approved_at else action.period_ends)

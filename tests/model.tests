@@ -13,14 +13,17 @@ data Entry {
   delay: Duration,
   approvers: List<Text>,
   starts: List<Moment>,  // When it was submitted, and when it was edited each time.
+  revision: Size = 1,
   status: Status = :waiting,
   objectors: List<Text> = [],
-  approvals: List<(Text, Moment)> = [],  // Every one since the last edit, as they came.
+  approvals: List<(Text, Moment)> = [],  // Every one for this revision, as they came.
 }
+
+fn Entry.matures(self) -> Moment { (@starts.max() else panic("it was submitted")) + @delay }
 
 // When its period ends or the last approver that it needs agreed, whichever is sooner.
 fn Entry.due(self) -> Moment {
-  matures = (@starts.max() else panic("it was submitted")) + @delay
+  matures = @matures()
   var missing = copy @approvers
   for (party, time) in @approvals {
     missing.retain(approver => approver != party)
@@ -113,8 +116,16 @@ fn Model.apply(edit self, step: Step, now: Moment) -> List<Id> {
         if @with_dependents(id).has(other) { fail Refusal.circular(other) }
       }
 
-      edit entry = @entry(id)
-      entry = Entry { ..entry, draft, starts: entry.starts + [now], approvals: [] }
+      for other in @with_dependents(id) {
+        edit entry = @entry(other)
+        if other == id {
+          entry = Entry { ..entry, draft, starts: entry.starts + [now] }
+        }
+
+        if other == id or entry.approvers != [] {
+          entry = Entry { ..entry, revision: entry.revision + 1, approvals: [] }
+        }
+      }
     }
     :object(id, party) => @waiting_entry(id).objectors.push(party)
     :withdraw(id, party) => {
@@ -125,7 +136,7 @@ fn Model.apply(edit self, step: Step, now: Moment) -> List<Id> {
     :approve(id, party, revision) => {
       edit entry = @waiting_entry(id)
       if not entry.approvers.has(party) { fail Refusal.not_an_approver }
-      if revision != entry.starts.size { fail Refusal.wrong_revision(entry.starts.size) }
+      if revision != entry.revision { fail Refusal.wrong_revision(entry.revision) }
       entry.approvals.push((party, now))
     }
     :cancel(id) => {
@@ -223,6 +234,12 @@ fn some_id(edit rng: random.Rng, model: Model) -> Id {
   Id(model.entries.size + 1 - rng.below(8))
 }
 
+// Mostly the current revision, and otherwise the one before or after it.
+fn some_revision(edit rng: random.Rng, model: Model, id: Id) -> Int {
+  current = model.entries.first_where(entry => entry.id == id)?.revision else 1
+  current + [0, 0, 0, -1, 1][rng.below(5)]
+}
+
 fn some_step(edit rng: random.Rng, model: Model) -> Step {
   id = some_id(edit rng, model)
   draft = Draft {
@@ -236,7 +253,7 @@ fn some_step(edit rng: random.Rng, model: Model) -> Step {
     5..=7 => :revise(id, draft)
     8..=9 => :object(id, some_name(edit rng))
     10..=12 => :withdraw(id, some_name(edit rng))
-    13..=16 => :approve(id, some_name(edit rng), 1 + rng.below(2))
+    13..=16 => :approve(id, some_name(edit rng), some_revision(edit rng, model, id))
     17 => :cancel(id)
     18 => :release_next
     19 => :release
@@ -255,6 +272,13 @@ fn some_tick(edit rng: random.Rng) -> Duration {
   }
 }
 
+fn check_action(action: grace.Action<Int>, entry: Entry) {
+  expect action.draft == entry.draft and action.revision == entry.revision
+  expect action.period_ends == entry.matures()
+  expect action.approvals == Set.of(entry.approvals.map(((party, _)) => party))
+  expect Set.of(action.objections.keys()) == Set.of(entry.objectors)
+}
+
 type Outcome = done(List<Id>) | refused(Refusal)
 
 test "a queue agrees with the model after every step" (seed: u32) {
@@ -271,6 +295,10 @@ test "a queue agrees with the model after every step" (seed: u32) {
     expect model.entries.all(entry => queue.status(entry.id) == entry.status)
     expect queue.waiting() == model.ids_where(_ => true)
     expect queue.upcoming() == model.upcoming()
+    for entry in model.entries {
+      if queue.get(entry.id) is some(action) { check_action(action, entry) }
+    }
+
     for name in names {
       expect queue.affecting(name) == model.ids_where(entry => entry.draft.subjects.has(name))
     }
