@@ -18,9 +18,6 @@
 - **Should a cancellation be refused if its preview is out of date?** It isn't. It takes the
   dependents that there are when it's called, including any that were added since the preview. The
   alternative is to pass the preview to `cancel`, which gives it a third outcome that the spec lacks.
-- **Does an edit affect the action's dependents?** No. They keep their periods and approvals, so an
-  approved purge still goes early after its backup is edited to cover less. The alternative is to
-  treat them as edited too, which lets one edit put them all off.
 - **Should an edit be able to mend a period that was set by a wrong clock?** It can't, since it never
   ends a period sooner. An action that was submitted or edited while the clock was a year ahead waits
   that year, unless it's approved or canceled. Otherwise, setting the clock back could hurry one out.
@@ -34,13 +31,15 @@
 1. Nothing takes effect before its period is over, unless all of its approvers agreed.
 2. Nothing takes effect while someone objects to it.
 3. Nothing takes effect before the actions that it relies on.
-4. An edit restarts the period, and no approval of the earlier version counts.
+4. An edit restarts the period. No action goes early on an approval of a revision from before the
+   last edit of that action, or of anything that it then relied on, directly or through others.
 5. A cancellation takes the action and all that relies on it, as a preview at that moment would say,
    or else says that it's too late and changes nothing.
 6. Nothing takes effect twice, or after it was canceled.
 7. Nothing is lost: an action that has matured, and that nothing holds back, is released. Actions
    never wait for each other.
 8. A queue's own save can always be restored, and has every action as it was.
+9. An edit never changes another action's period, draft or objections.
 
 ## Other rules that a user would notice
 - An action can go at the very moment that its period ends. A delay of zero is allowed, and a negative
@@ -52,11 +51,12 @@
   that isn't there returns false.
 - Approving twice counts once. An approval can't be taken back, but an approver can object.
 - Approval waives only the period, and not an objection or the wait for another action.
-- Every edit restarts the period, even one that changes nothing.
+- Every edit restarts the period and clears approvals, even one that changes nothing.
 - An action can rely on one that was released, but not on one that's canceled or unknown.
 - Canceling a canceled action succeeds, and takes nothing.
 - If the clock is set back, releases wait for it to catch up, and an edit never ends a period sooner.
 - Ids and revisions count up to 2^56, which only a made-up save can bring within reach. A submit or
   an edit that would go past that is refused with `:out_of_numbers`, and the rest of the queue works.
+  That counts the revisions of the dependents that have approvers, and comes before `:circular`.
 - A Draft that's read from JSON or bytes needs `subjects` and `relies_on`, even if they're empty.
 - Parties and subjects are compared byte for byte.

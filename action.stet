@@ -73,7 +73,8 @@ pub Refusal is Shown {
 pub type Action<T: Owned> {
   pub readonly id: Id,
   pub readonly draft: Draft<T>,
-  // Counts from 1, so that an approval can say which version it's for.
+  // Counts from 1, so that an approval can say which version it's for, of this action and of all
+  // that it relies on.
   pub readonly revision: Size,
   pub readonly delay: time.Seconds,
   pub readonly approvers: Set<Party>,
@@ -156,10 +157,17 @@ internal fn Action.revise(edit self, take draft: Draft<T>, now: Moment) {
   proved require @revision < Size.largest()
 
   @draft = draft
-  @revision += 1
 
   // If the clock has been set back, an edit still mustn't bring the release forward.
   @period_ends = max(@period_ends, now + @delay)
+  @void_approvals()
+}
+
+// Clears the approvals, and starts a new revision so that any which are on their way are refused.
+internal fn Action.void_approvals(edit self) {
+  proved require @revision < Size.largest()
+
+  @revision += 1
   @approvals.clear()
   @approved_at = none
 }
@@ -168,6 +176,26 @@ internal fn Action.revise(edit self, take draft: Draft<T>, now: Moment) {
 
 pub spec fn Action.same_terms(self, was: Action<T>) -> Bool {
   @delay == was.delay and identical(@approvers, was.approvers)
+}
+
+pub spec fn Action.is_edit_of(self, was: Action<T>, draft: Draft<T>, now: Moment) -> Bool {
+  identical(@draft, draft)
+    and @revision == was.revision + 1
+    and @period_ends == max(now + was.delay, was.period_ends)
+    and @approvals.size == 0
+    and @approved_at is none
+    and @same_terms(was)
+    and identical(@objections, was.objections)
+}
+
+pub spec fn Action.same_but_for_next_revision(self, was: Action<T>) -> Bool {
+  @revision == was.revision + 1
+    and @approvals.size == 0
+    and @approved_at is none
+    and @same_terms(was)
+    and identical(@draft, was.draft)
+    and @period_ends == was.period_ends
+    and identical(@objections, was.objections)
 }
 
 pub spec fn Action.same_but_for_objection(self, was: Action<T>, party: Str) -> Bool {

@@ -5,7 +5,7 @@
 
 pub module
 
-part rules, saving, proofs/releases
+part rules, saving, proofs/edits, proofs/releases
 
 must only panic explicitly
 
@@ -36,6 +36,7 @@ pub type Queue<T: Owned> {
   canceled: Set<Id>,            // Any other id that has been given out was released.
   schedule: Schedule,
   by_subject: Index<Subject>,
+  with_approvers: Set<Id>,
 }
   claim every id in @canceled { 1 <= Int(id) <= @submitted }
   claim every id, action in @actions {
@@ -52,10 +53,11 @@ pub type Queue<T: Owned> {
   // The schedule agrees with the actions.
   claim every id: Id { @schedule.time(id) == time_in(@actions, id) }
   claim every a: Id, b: Id { @schedule.waits_for(a, b) == waits_in(@actions, a, b) }
-  // So does the index of subjects.
+  // So do the indexes.
   claim every subject: Subject, id: Id {
     @by_subject.has(subject, id) == affects_in(@actions, id, subject)
   }
+  claim every id: Id { @with_approvers.has(id) == has_approvers_in(@actions, id) }
   // Once an action is released or canceled, it stays that way.
   claim every method {
     every id: Id {
@@ -76,6 +78,7 @@ pub fn Queue.new() -> Queue<T> {
     canceled: Set(),
     schedule: Schedule.new(),
     by_subject: Index.new(),
+    with_approvers: Set(),
   }
 }
 
@@ -145,15 +148,20 @@ pub fn Queue.submit(
   @schedule.set_prerequisites(id, prerequisites)
   @schedule.set_time(id, action.ready_at())
   @by_subject.add_all(action.draft.subjects, id)
+  if not action.approvers.is_empty() { @with_approvers.add(id) }
   @actions[id] = action
   id
 }
 
 // Edits an action, which restarts its period and clears its approvals. Its objections stay open.
+//
+// The actions that rely on it, directly or through others, were approved as part of the old plan.
+// So each that has approvers loses its approvals too, and goes up a revision.
 pub fn Queue.revise(edit self, id: Id, take draft: Draft<T>, now: Moment) fails Refusal {
   claim terminates
   claim if (old self).get(id) is some(was) and (old self).can_rely_on((old draft).relies_on) {
-    if was.revision < Size.largest() {
+    if was.revision < Size.largest()
+        and (old self).have_revisions_left((old self).dependents_with_approvers(id)) {
       succeeds or fails :circular(_)
     } else {
       fails :out_of_numbers
@@ -167,28 +175,46 @@ pub fn Queue.revise(edit self, id: Id, take draft: Draft<T>, now: Moment) fails 
   }
 
   claim if fails :too_late(other) { (old self).status(other) == :released }
-  claim if fails { identical(self, old self) } else { @same_except(old self, id) }
+  claim if fails { identical(self, old self) }
+  claim if succeeds {
+    every other: Id {
+      other == id or @has_voided_at(old self, (old self).dependents_with_approvers(id), other)
+    }
+  }
+
   claim if succeeds {
     (old self).get(id) is some(was)
       and @get(id) is some(action)
-      and identical(action.draft, old draft)
-      and action.revision > was.revision
-      and action.period_ends == max(now + was.delay, was.period_ends)
-      and action.approvals.size == 0
-      and action.same_terms(was)
-      and identical(action.objections, was.objections)
+      and action.is_edit_of(was, old draft, now)
+  }
+
+  claim if succeeds {
+    every chain: List<Id> {
+      if (old self).is_chain(chain) and chain[0] == id {
+        every other in chain { @has_no_approval_from(old self, other) }
+      }
+    }
   }
 
   @check_waiting(id)
   prerequisites = @still_waiting(draft.relies_on)
-  edit action = @actions[id]
-  if action.revision == Size.largest() { fail :out_of_numbers }
+  dependents = @dependents_with_approvers(id)
+  if @known(id).revision == Size.largest() { fail :out_of_numbers }
+  if dependents.any(other => @known(other).revision == Size.largest()) { fail :out_of_numbers }
   if @schedule.first_circular(id, prerequisites) is some(other) { fail :circular(other) }
-  @by_subject.remove_all(action.draft.subjects, id)
-  @by_subject.add_all(draft.subjects, id)
-  action.revise(draft, now)
-  @schedule.set_prerequisites(id, prerequisites)
-  @schedule.set_time(id, action.ready_at())
+  @replace_draft(id, draft, prerequisites, now)
+  @void_approvals(dependents)
+
+  // These steps keep the proofs about chains quick, since an importer may have to repeat them.
+  prove every other: Id {
+    if other == id or dependents.has(other) or not has_approvers_in(old @actions, other) {
+      @has_no_approval_from(old self, other)
+    }
+  }
+
+  prove every other, was in old @actions {
+    other == id or (@get(other) is some(action) and identical(action.draft, was.draft))
+  }
 }
 
 // Holds an action back until this party withdraws. Its period keeps running. If the party already
@@ -411,7 +437,78 @@ fn Queue.remove(edit self, id: Id) -> Action<T> {
   action = @actions.swap_remove(id) else panic("only a waiting action is scheduled")
   @schedule.remove(id)
   @by_subject.remove_all(action.draft.subjects, id)
+  @with_approvers.swap_remove(id)
   action
+}
+
+// Returns the actions that have approvers, and rely on this one directly or through others.
+fn Queue.dependents_with_approvers(self, id: Id) -> List<Id> {
+  proved require @actions.has(id)
+  claim schedules.has_no_repeats(result)
+  claim every other in result { other != id and @actions.has(other) }
+  claim every other: Id {
+    result.has(other)
+      == (other != id and has_approvers_in(@actions, other) and @taken_with(id).has(other))
+  }
+
+  claim every chain: List<Id> {
+    if @is_chain(chain) and chain[0] == id {
+      every other in chain {
+        other == id or result.has(other) or not has_approvers_in(@actions, other)
+      }
+    }
+  }
+
+  // A queue that doesn't use approvers needn't pay for a walk on each edit.
+  if @with_approvers.is_empty() { return [] }
+  reached = @schedule.with_dependents(id)
+  proof has_every_chain(self, reached, id)
+  reached.filter(other => other != id and @with_approvers.has(other))
+}
+
+// Makes the part of an edit that's to the action itself.
+fn Queue.replace_draft(edit self, id: Id, take draft: Draft<T>, prerequisites: [Id], now: Moment) {
+  proved require @get(id) is some(action) and action.revision < Size.largest()
+  proved require @can_rely_on(draft.relies_on) and @schedule.can_wait_for(id, prerequisites)
+  proved require every other: Id {
+    prerequisites.has(other) == (draft.relies_on.has(other) and @actions.has(other))
+  }
+
+  claim @same_except(old self, id)
+  claim (old self).get(id) is some(was)
+    and @get(id) is some(action)
+    and action.is_edit_of(was, old draft, now)
+
+  edit action = @actions.get(id) else panic("only a waiting action is edited")
+  @by_subject.remove_all(action.draft.subjects, id)
+  @by_subject.add_all(draft.subjects, id)
+  action.revise(draft, now)
+  @schedule.set_prerequisites(id, prerequisites)
+  @schedule.set_time(id, action.ready_at())
+}
+
+fn Queue.void_approvals(edit self, ids: [Id]) {
+  proved require schedules.has_no_repeats(ids) and @have_revisions_left(ids)
+  claim every id: Id { @has_voided_at(old self, ids, id) }
+
+  for done, id in ids {
+    invariant every other: Id { @has_voided_at(old self, ids[..done], other) }
+
+    prove not ids[..done].has(id) and @same_at(old self, id)
+    @void_approvals_of(id)
+  }
+}
+
+fn Queue.void_approvals_of(edit self, id: Id) {
+  proved require @get(id) is some(action) and action.revision < Size.largest()
+  claim @same_except(old self, id)
+  claim (old self).get(id) is some(was)
+    and @get(id) is some(action)
+    and action.same_but_for_next_revision(was)
+
+  edit action = @actions.get(id) else panic("only a waiting action has approvals")
+  action.void_approvals()
+  @schedule.set_time(id, action.ready_at())
 }
 
 fn Queue.check_waiting(self, id: Id) fails Refusal {
@@ -443,6 +540,7 @@ fn Queue.taken_with(self, id: Id) -> List<Id> fails Refusal {
 fn Queue.still_waiting(self, relies_on: [Id]) -> List<Id> fails Refusal {
   claim succeeds == @can_rely_on(relies_on)
   claim never fails :too_late(_)
+  claim never fails :circular(_)
   claim if succeeds {
     every id: Id { result.has(id) == (relies_on.has(id) and @actions.has(id)) }
   }

@@ -68,7 +68,10 @@ pub fn approval_is_for_one_plan(
   seen = copy queue.get(purge) else return false
   if now >= seen.period_ends { return true }
   queue.revise(backup, draft, edited) catch _ { return true }
+  prove (old queue).is_chain(chain) and chain.has(purge)
+  prove queue.has_no_approval_from(old queue, purge)
   queue.approve(purge, party, seen.revision, edited) catch _ {}
+  prove queue.get(purge) is some(action) and not action.is_ready(now)
   queue.release(now).all(action => action.id != purge)
 }
 

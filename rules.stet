@@ -66,7 +66,7 @@ pub spec fn Queue.edits_reach_dependents(self, before: Queue<T>) -> Bool {
 // Whether no approval of an action as it was then can count, even one that's still on its way.
 pub spec fn Queue.has_no_approval_from(self, before: Queue<T>, id: Id) -> Bool {
   if before.get(id) is some(was) and @get(id) is some(action) and action.approvers.size > 0 {
-    action.approvals.size == 0 and action.revision > was.revision
+    action.approvals.size == 0 and action.approved_at is none and action.revision > was.revision
   }
 }
 
@@ -123,6 +123,12 @@ pub spec fn Queue.can_rely_on(self, ids: [Id]) -> Bool {
   every id in ids { @status(id) == :waiting or @status(id) == :released }
 }
 
+pub spec fn Queue.have_revisions_left(self, ids: [Id]) -> Bool {
+  every id in ids {
+    @get(id) is some(action) and action.revision < Size.largest()
+  }
+}
+
 // Whether the list has an action and all that rely on it, directly or through others, once each,
 // and has nothing else.
 pub spec fn Queue.is_with_dependents(self, ids: [Id], id: Id) -> Bool {
@@ -155,6 +161,15 @@ pub spec fn Queue.has_moved(self, before: Queue<T>, moved: [Action<T>], status: 
     }
 }
 
+// Whether an action has gone up a revision and lost its approvals if it's one of these, and is
+// otherwise as it was.
+pub spec fn Queue.has_voided_at(self, before: Queue<T>, voided: [Id], id: Id) -> Bool {
+  if not voided.has(id) { return @same_at(before, id) }
+  before.get(id) is some(was)
+    and @get(id) is some(action)
+    and action.same_but_for_next_revision(was)
+}
+
 spec fn Queue.same_at(self, before: Queue<T>, id: Id) -> Bool {
   @status(id) == before.status(id) and identical(@get(id), before.get(id))
 }
@@ -179,7 +194,7 @@ spec fn is_listed_as<T: Owned>(waiting: Map<Id, Action<T>>, list: [Action<T>]) -
     }
 }
 
-// What a schedule and an index should say about these waiting actions.
+// What a schedule and the indexes should say about these waiting actions.
 
 spec fn time_in<T: Owned>(waiting: Map<Id, Action<T>>, id: Id) -> Moment? {
   (try waiting.get(id)).ready_at()
@@ -187,6 +202,10 @@ spec fn time_in<T: Owned>(waiting: Map<Id, Action<T>>, id: Id) -> Moment? {
 
 spec fn waits_in<T: Owned>(waiting: Map<Id, Action<T>>, id: Id, other: Id) -> Bool {
   waiting.get(id) is some(action) and action.draft.relies_on.has(other) and waiting.has(other)
+}
+
+spec fn has_approvers_in<T: Owned>(waiting: Map<Id, Action<T>>, id: Id) -> Bool {
+  waiting.get(id) is some(action) and action.approvers.size > 0
 }
 
 spec fn affects_in<T: Owned>(waiting: Map<Id, Action<T>>, id: Id, subject: Subject) -> Bool {

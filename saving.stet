@@ -50,7 +50,7 @@ pub fn Queue.restore<T: Owned + Copy>(saved: Saved<T>) -> Queue<T> fails Damaged
     if not 1 <= Int(id) <= submitted or not canceled.add(id) { fail Damaged { id } }
   }
 
-  var waiting = Map<Id, Action<T>>(), by_subject = Index<Subject>.new()
+  var waiting = Map<Id, Action<T>>(), by_subject = Index<Subject>.new(), with_approvers = Set<Id>()
   for done, action in saved.waiting {
     invariant is_listed_as(waiting, saved.waiting[..done])
     invariant every id, kept in waiting { kept.id == id and is_live(id, submitted, canceled) }
@@ -62,6 +62,8 @@ pub fn Queue.restore<T: Owned + Copy>(saved: Saved<T>) -> Queue<T> fails Damaged
       by_subject.has(subject, id) == affects_in(waiting, id, subject)
     }
 
+    invariant every id: Id { with_approvers.has(id) == has_approvers_in(waiting, id) }
+
     id = action.id
     if waiting.has(id) or not is_live(id, submitted, canceled) { fail Damaged { id } }
     if not action.draft.relies_on.all(other => is_live(other, submitted, canceled)) {
@@ -69,6 +71,7 @@ pub fn Queue.restore<T: Owned + Copy>(saved: Saved<T>) -> Queue<T> fails Damaged
     }
 
     by_subject.add_all(action.draft.subjects, id)
+    if not action.approvers.is_empty() { with_approvers.add(id) }
     waiting[id] = action
   }
 
@@ -81,7 +84,7 @@ pub fn Queue.restore<T: Owned + Copy>(saved: Saved<T>) -> Queue<T> fails Damaged
   }
 
   if schedule.action_on_cycle() is some(id) { fail Damaged { id } }
-  Queue { submitted, actions: waiting, canceled, schedule, by_subject }
+  Queue { submitted, actions: waiting, canceled, schedule, by_subject, with_approvers }
 }
 
 // Whether an id has been given out, and hasn't been canceled.
