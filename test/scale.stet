@@ -17,6 +17,9 @@ type Linking = onto_next | onto_previous | hub
 // The order in which an action's approvers act.
 type Order = last_to_first | first_to_last
 
+// How the last action with approvers stops waiting.
+type Leaving = released | canceled
+
 data Wrong { run: Text, step: Text }
 
 fn relies_on(shape: Shape, number: Int) -> List<Id> {
@@ -113,6 +116,41 @@ fn crowd(order: Order) {
   }
 }
 
+// Every action is approved, and each that relies on nothing is then edited, which reaches them all.
+fn void_approvals(shape: Shape) {
+  var queue = Queue<Int>.new(), edits = 0
+  for number in 1..=count {
+    queue.approve(queue.submit(draft(shape, number), 1h, start, ["ann"]), "ann", 1, start)
+  }
+
+  for number in 1..=count {
+    if relies_on(shape, number) != [] { continue }
+    queue.revise(Id(number), draft(shape, number), start)
+    edits += 1
+  }
+
+  for number in 1..=count {
+    action = queue.get(Id(number)) else panic("nothing has been released")
+    revision = if shape == :fan_in and number == count { 1 + edits } else { 2 }
+    if action.revision != revision or not action.approvals.is_empty() {
+      fail Wrong { run: shape.name, step: "approvals" }
+    }
+  }
+}
+
+// Once no waiting action has approvers, edits along a chain stop looking at their dependents.
+fn edit_after_approvers(leaving: Leaving) {
+  var queue = Queue<Int>.new()
+  for number in 1..=count { _ = queue.submit(draft(:chain, number), 1h, start) }
+  id = queue.submit(Draft { payload: 0 }, 0s, start, ["ann"])
+  _ = match leaving {
+    :released => queue.release(start)
+    :canceled => queue.cancel(id)
+  }
+
+  for number in 1..=count { queue.revise(Id(number), draft(:chain, number), start) }
+}
+
 fn check_time(run_name: Str, began: MonotonicTime) {
   elapsed = Clock.monotonic() - began
   Console.print("{run_name}: {elapsed}")
@@ -124,6 +162,18 @@ fn main() {
     began = Clock.monotonic()
     run(shape)
     check_time(shape.name, began)
+  }
+
+  for shape in Shape.all {
+    began = Clock.monotonic()
+    void_approvals(shape)
+    check_time("approved {shape.name}", began)
+  }
+
+  for leaving in Leaving.all {
+    began = Clock.monotonic()
+    edit_after_approvers(leaving)
+    check_time("approvers {leaving.name}", began)
   }
 
   for linking in Linking.all {
