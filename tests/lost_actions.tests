@@ -1,0 +1,88 @@
+// Saves that have lost a waiting action or a canceled id.
+
+import bytes
+import codec
+import grace { Damaged, Id, Queue, Saved }
+import json
+import ./helpers { add, released }
+
+type Route = direct | json | bytes
+
+fn carried(saved: Saved<Text>, route: Route) -> Saved<Text> {
+  match route {
+    :direct => saved
+    :json => json.decode_saved<Saved<Text>>(json.encode(saved))
+    :bytes => bytes.try_decode<Saved<Text>>(bytes.encode(saved)) else panic("it was just written")
+  }
+}
+
+fn without(saved: Saved<Text>, lost: [Int]) -> Saved<Text> {
+  Saved {
+    ..saved,
+    waiting: saved.waiting.filter(action => not lost.has(Int(action.id))),
+    canceled: saved.canceled.filter(id => not lost.has(Int(id))),
+  }
+}
+
+fn is_refused_without_blame(saved: Saved<Text>) -> Bool {
+  _ = Queue.restore(saved) catch refusal { return refusal is not Damaged { .. } }
+  false
+}
+
+fn held_backup() -> Queue<Text> {
+  var queue = Queue<Text>.new()
+  backup = add(edit queue, "backup", 10s)
+  _ = add(edit queue, "purge", 10s, [backup])
+  post = add(edit queue, "post", 10s)
+  _ = add(edit queue, "send", 0s)
+  queue.object(backup, "bo", "wrong disk")
+  _ = queue.cancel(post)
+  expect released(edit queue, 0s) == ["send"]
+  queue
+}
+
+fn check_held_backup(queue: Queue<Text>) {
+  expect queue.waiting() == [Id(1), Id(2)]
+  expect queue.status(Id(3)) == :canceled and queue.status(Id(4)) == :released
+  expect queue.get(Id(1)) is some(backup) and backup.objections.get("bo") == "wrong disk"
+}
+
+test "a save loads whole, and is refused if it has lost an action or a canceled id" {
+  route = each(Route.all)
+  saved = held_backup().save()
+  check_held_backup(Queue.restore(carried(saved, route)))
+  lost: List<Int> = each([1], [2], [1, 2], [3], [1, 2, 3])
+  expect is_refused_without_blame(carried(without(saved, lost), route))
+}
+
+// That queue, as it was written before saves could be checked for losses.
+const earlier_json = `{"submitted":4,"waiting":[`
+  + `{"id":1,"draft":{"payload":"backup","subjects":[],"relies_on":[]},"revision":1,"delay":10,`
+  + `"approvers":[],"period_ends":"1970-01-01T00:00:10.000Z","objections":{"bo":"wrong disk"},`
+  + `"approvals":[]},`
+  + `{"id":2,"draft":{"payload":"purge","subjects":[],"relies_on":[1]},"revision":1,"delay":10,`
+  + `"approvers":[],"period_ends":"1970-01-01T00:00:10.000Z","objections":{},"approvals":[]}`
+  + `],"canceled":[3]}`
+
+const earlier_hex = "83742572e8f6fa4103a209a001fa3004579e5dd85df9b28eb909bfa3e7e083d02caa440d4c60"
+  + "466261636b757040601a809698016242626f4a77726f6e67206469736b011a80969860e083d02caa440d4c60"
+  + "4570757267654101601a8096980260011a8096986004"
+
+test "an earlier version's save loads, and can be checked once it has been saved again" {
+  earlier = each(
+    json.decode_saved<Saved<Text>>(earlier_json),
+    bytes.try_decode<Saved<Text>>(codec.from_hex(earlier_hex) else panic("it's hex"))
+      else panic("an earlier save can't be read"),
+  )
+
+  queue = Queue.restore(earlier)
+  check_held_backup(queue)
+  saved = carried(queue.save(), each(Route.all))
+  check_held_backup(Queue.restore(saved))
+  expect is_refused_without_blame(without(saved, [1]))
+}
+
+test "an earlier version's save still reads a lost action as released" {
+  earlier = without(json.decode_saved<Saved<Text>>(earlier_json), [1])
+  expect Queue.restore(carried(earlier, each(Route.all))).status(Id(1)) == :released
+}
