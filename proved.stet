@@ -2,7 +2,7 @@
 // person who'd be hurt, and use none of the terms in rules.stet.
 
 import json
-import ./grace { Draft, Id, Queue, Saved }
+import ./grace { Action, Draft, Id, Queue, Saved }
 
 // Someone who has just pressed Send can undo it for the whole delay, however often releases run.
 pub fn undo_works(
@@ -97,6 +97,17 @@ pub fn restart_changes_nothing(queue: Queue<Int>) -> Queue<Int>? {
   }
 
   Queue.restore(queue.save()) catch _ { return none }
+}
+
+// An action never reads as released because a save has lost it. A save that lists fewer actions and
+// canceled ids than it was written with doesn't load, whichever ones they are.
+pub fn loss_is_noticed(queue: Queue<Int>, waiting: List<Action<Int>>, canceled: List<Id>) -> Bool {
+  claim result
+
+  saved = queue.save()
+  if waiting.size + canceled.size >= saved.waiting.size + saved.canceled.size { return true }
+  _ = Queue.restore(Saved { ..saved, waiting, canceled }) catch _ { return true }
+  false
 }
 
 // None of a save is lost on its way through JSON.

@@ -2,7 +2,7 @@
 // its code.
 
 import bytes
-import grace { Draft, Id, Queue, Refusal, Saved, Status, Upcoming }
+import grace { Damaged, Draft, Id, Queue, Refusal, Saved, Status, Upcoming }
 import json
 import random
 import ./helpers { at }
@@ -311,4 +311,29 @@ test "a queue agrees with the model after every step" (seed: u32) {
 
   _ = queue.release(now + 24h)
   expect queue.waiting() == []
+}
+
+test "a save loads only if it has lost nothing, and no action is blamed for a loss" (seed: u32) {
+  var rng = random.new(seed), queue = Queue<Int>.new(), model = Model {}, now = at(0s)
+  for _ in 0..60 {
+    now += some_tick(edit rng)
+    step = some_step(edit rng, model)
+    _ = model.apply(step, now) catch _ { continue }
+    _ = apply(edit queue, model, step, now)
+
+    whole = queue.save()
+    one_in = 1 + rng.below(8)
+    saved = Saved {
+      ..whole,
+      waiting: whole.waiting.filter(_ => rng.below(one_in) > 0),
+      canceled: whole.canceled.filter(_ => rng.below(one_in) > 0),
+    }
+
+    _ = Queue.restore(saved) catch refusal {
+      expect saved != whole and refusal is not Damaged { .. }
+      continue
+    }
+
+    expect saved == whole
+  }
 }
