@@ -12,9 +12,6 @@
 - **When is it too late?** Once the action has been released, and not as soon as its period is over.
 - **Can an edit change the delay or the approvers?** No, since that would be an early release that
   nobody approved.
-- **Does a save have to stand up to tampering?** No. It has no checksum, so an action that's deleted
-  from it reads as released, and its dependents can go. Keeping it intact is up to the caller.
-  A count of the released actions would catch a deletion, but means a new version of the format.
 - **Should a cancellation be refused if its preview is out of date?** It isn't. It takes the
   dependents that there are when it's called, including any that were added since the preview. The
   alternative is to pass the preview to `cancel`, which gives it a third outcome that the spec lacks.
@@ -38,7 +35,8 @@
 6. Nothing takes effect twice, or after it was canceled.
 7. Nothing is lost: an action that has matured, and that nothing holds back, is released. Actions
    never wait for each other.
-8. A queue's own save can always be restored, and has every action as it was.
+8. A queue's own save can always be restored, and has every action as it was. One that has a count
+   of releases, and has only lost waiting actions or canceled ids, never can.
 9. An edit never changes another action's period, draft or objections.
 
 ## Other rules that a user would notice

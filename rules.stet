@@ -181,6 +181,13 @@ pub spec fn Queue.is_saved_as(self, saved: Saved<T>) -> Bool {
     and every id: Id { @canceled.has(id) == saved.canceled.has(id) }
 }
 
+// Whether the save is this queue's, though it may have lost some actions or canceled ids.
+pub spec fn Queue.has_all_in(self, saved: Saved<T>) -> Bool {
+  @submitted == saved.submitted
+    and (every action in saved.waiting { identical(@get(action.id), some(action)) })
+    and every id in saved.canceled { @canceled.has(id) }
+}
+
 pub spec fn Saved.lists_each_once(self) -> Bool {
   schedules.has_no_repeats(@canceled) and every j in 0..@waiting.size {
     every i in 0..j { @waiting[i].id != @waiting[j].id }

@@ -6,7 +6,14 @@ import bytes { Bytes }
 import json { Json }
 
 // All of a queue's state. It can be written as JSON or as bytes if the payload can.
-pub data Saved<T: Owned> { submitted: Size, waiting: List<Action<T>>, canceled: List<Id> }
+pub data Saved<T: Owned> {
+  submitted: Size,
+  waiting: List<Action<T>>,
+  canceled: List<Id>,
+  // How many ids are in neither list, so that a lost one can't pass for released. Earlier versions
+  // didn't write this.
+  released: Int? = none,
+}
 
 pub Saved<T: Json + Copy + Owned> is Json
 pub Saved<T: Bytes<For> + Copy + Owned> is Bytes
@@ -18,8 +25,19 @@ pub Damaged is Shown {
   fn text(self) -> Text { "the saved queue is damaged at action {Int(@id)}" }
 }
 
+// The save's actions don't add up to the number that were submitted, as when it has lost a waiting
+// action or a canceled id. There's no telling which.
+pub data Miscounted {}
+
+pub Miscounted is Shown {
+  fn text(self) -> Text {
+    "the saved queue's actions don't add up, so some may be missing"
+  }
+}
+
 pub fn Queue.save<T: Owned + Copy>(self) -> Saved<T> {
   claim @is_saved_as(result) and result.lists_each_once()
+  claim result.released is not none and result.adds_up()
 
   ids = @waiting()
   var waiting = List<Action<T>>()
@@ -31,14 +49,19 @@ pub fn Queue.save<T: Owned + Copy>(self) -> Saved<T> {
   }
 
   prove every i, id in ids { waiting[i].id == id }
-  Saved { submitted: @submitted, waiting, canceled: @canceled.keys() }
+  canceled = @canceled.keys()
+  released = @submitted - waiting.size - canceled.size
+  Saved { submitted: @submitted, waiting, canceled, released }
 }
 
-// Fails if the saved actions don't fit together, as when two of them wait for each other.
-pub fn Queue.restore<T: Owned + Copy>(saved: Saved<T>) -> Queue<T> fails Damaged {
-  claim if succeeds { result.is_saved_as(saved) }
+// Fails if the saved actions don't fit together, as when two of them wait for each other, or if
+// any has been lost.
+pub fn Queue.restore<T: Owned + Copy>(saved: Saved<T>) -> Queue<T> fails Damaged | Miscounted {
+  claim if succeeds { result.is_saved_as(saved) and saved.adds_up() }
   claim every queue: Queue<T> {
-    if queue.is_saved_as(saved) and saved.lists_each_once() { succeeds }
+    if queue.has_all_in(saved) and saved.lists_each_once() {
+      if saved.adds_up() { succeeds } else { fails Miscounted }
+    }
   }
 
   submitted = saved.submitted
@@ -77,14 +100,24 @@ pub fn Queue.restore<T: Owned + Copy>(saved: Saved<T>) -> Queue<T> fails Damaged
 
   schedule = schedule_of(waiting)
   prove every queue: Queue<T> {
-    if queue.is_saved_as(saved) { schedule.is_acyclic() }
+    if queue.has_all_in(saved) { schedule.is_acyclic() }
   } by {
-    prove every id: Id { identical(waiting.get(id), queue.get(id)) }
-    schedules.same_links(queue.schedule, schedule)
+    prove every id, action in waiting { identical(queue.get(id), some(action)) }
+    prove every a: Id, b: Id {
+      if waits_in(waiting, a, b) { waits_in(queue.actions, a, b) }
+    }
+
+    schedules.some_of_the_links(queue.schedule, schedule)
   }
 
   if schedule.action_on_cycle() is some(id) { fail Damaged { id } }
+  if not saved.adds_up() { fail Miscounted {} }
   Queue { submitted, actions: waiting, canceled, schedule, by_subject, with_approvers }
+}
+
+// A save that has no count can't be checked, and passes.
+fn Saved.adds_up(self) -> Bool {
+  @released is none or @released == @submitted - @waiting.size - @canceled.size
 }
 
 // Whether an id has been given out, and hasn't been canceled.

@@ -14,9 +14,12 @@ proof fn fewer_links(before: Index<Id>, after: Index<Id>) {
   claim if has_no_knot(before) { has_no_knot(after) }
 }
 
-pub proof fn same_links(first: Schedule, second: Schedule) {
-  require every a: Id, b: Id { first.waits_for(a, b) == second.waits_for(a, b) }
-  claim if first.is_acyclic() { second.is_acyclic() }
+pub proof fn some_of_the_links(all: Schedule, fewer: Schedule) {
+  require every a: Id, b: Id {
+    if fewer.waits_for(a, b) { all.waits_for(a, b) }
+  }
+
+  claim if all.is_acyclic() { fewer.is_acyclic() }
 }
 
 // Adding links to an action that waits for nothing can't tie a knot.

@@ -2,7 +2,7 @@
 
 import bytes
 import codec
-import grace { Damaged, Id, Queue, Saved }
+import grace { Id, Miscounted, Queue, Saved }
 import json
 import ./helpers { add, released }
 
@@ -22,11 +22,6 @@ fn without(saved: Saved<Text>, lost: [Int]) -> Saved<Text> {
     waiting: saved.waiting.filter(action => not lost.has(Int(action.id))),
     canceled: saved.canceled.filter(id => not lost.has(Int(id))),
   }
-}
-
-fn is_refused_without_blame(saved: Saved<Text>) -> Bool {
-  _ = Queue.restore(saved) catch refusal { return refusal is not Damaged { .. } }
-  false
 }
 
 fn held_backup() -> Queue<Text> {
@@ -52,7 +47,12 @@ test "a save loads whole, and is refused if it has lost an action or a canceled 
   saved = held_backup().save()
   check_held_backup(Queue.restore(carried(saved, route)))
   lost: List<Int> = each([1], [2], [1, 2], [3], [1, 2, 3])
-  expect is_refused_without_blame(carried(without(saved, lost), route))
+  expect Queue.restore(carried(without(saved, lost), route)) fails Miscounted {}
+}
+
+test "a save with any other count of its released actions is refused" {
+  count = each(Int.min_value(), -1, 0, 2, Int.max_value())
+  expect Queue.restore(Saved { ..held_backup().save(), released: count }) fails Miscounted {}
 }
 
 // That queue, as it was written before saves could be checked for losses.
@@ -79,7 +79,7 @@ test "an earlier version's save loads, and can be checked once it has been saved
   check_held_backup(queue)
   saved = carried(queue.save(), each(Route.all))
   check_held_backup(Queue.restore(saved))
-  expect is_refused_without_blame(without(saved, [1]))
+  expect Queue.restore(without(saved, [1])) fails Miscounted {}
 }
 
 test "an earlier version's save still reads a lost action as released" {

@@ -2,7 +2,7 @@
 // its code.
 
 import bytes
-import grace { Damaged, Draft, Id, Queue, Refusal, Saved, Status, Upcoming }
+import grace { Draft, Id, Miscounted, Queue, Refusal, Saved, Status, Upcoming }
 import json
 import random
 import ./helpers { at }
@@ -330,7 +330,7 @@ test "a save loads only if it has lost nothing, and no action is blamed for a lo
     }
 
     _ = Queue.restore(saved) catch refusal {
-      expect saved != whole and refusal is not Damaged { .. }
+      expect saved != whole and refusal is Miscounted {}
       continue
     }
 

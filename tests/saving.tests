@@ -6,7 +6,7 @@ import ./helpers { add, at, released }
 
 fn from_json(text: Str) -> Queue<Text> { Queue.restore(json.decode<Saved<Text>>(text)) }
 
-// Later versions of the package have to go on reading this.
+// An earlier version wrote this, with no count of releases. Later ones have to go on reading it.
 const saved_json = `{"submitted":4,"waiting":[`
   + `{"id":3,"draft":{"payload":"purge","subjects":["trash"],"relies_on":[4]},"revision":2,`
   + `"delay":3600,"approvers":["ann"],"period_ends":"1970-01-01T01:00:01.000Z","objections":{},`
@@ -21,6 +21,10 @@ const saved_hex = "83742572e8f6fa4102a209a001fa3004579e5dd85df9b28eb909bfa3e71a8
   + "0d4c6145747261736845707572676541046143616e6e1b40e6a2d60360021b00a493d66143616e6ee083d0"
   + "2caa440d4c60466261636b75704101601a60e316046242626f4a77726f6e67206469736b011a60e3166004"
 
+// The same two, as they're written now.
+const counted_json = saved_json.replace(`"canceled":[2]`, `"canceled":[2],"released":1`)
+const counted_hex = saved_hex.replace("83742572e8f6fa4102", "847425fab272e8f6fa410201")
+
 fn busy_queue() -> Queue<Text> {
   var queue = Queue<Text>.new()
   send = add(edit queue, "send", 0s)
@@ -34,16 +38,20 @@ fn busy_queue() -> Queue<Text> {
   queue
 }
 
-expect json.encode(busy_queue().save()) == saved_json
-expect codec.hex(bytes.encode(busy_queue().save())) == saved_hex
+expect json.encode(busy_queue().save()) == counted_json
+expect codec.hex(bytes.encode(busy_queue().save())) == counted_hex
 
-expect json.decode_saved<Saved<Text>>(saved_json) == busy_queue().save()
+expect json.decode_saved<Saved<Text>>(counted_json) == busy_queue().save()
+expect json.decode_saved<Saved<Text>>(saved_json) == Saved { ..busy_queue().save(), released: none }
 
-expect codec.from_hex(saved_hex) is some(saved)
+expect codec.from_hex(counted_hex) is some(saved)
   and bytes.try_decode<Saved<Text>>(saved) == busy_queue().save()
 
+expect codec.from_hex(saved_hex) is some(saved)
+  and bytes.try_decode<Saved<Text>>(saved) == Saved { ..busy_queue().save(), released: none }
+
 test "a restored queue carries on where it was saved" {
-  var queue = from_json(saved_json)
+  var queue = from_json(each(saved_json, counted_json))
   expect queue.status(Id(1)) == :released and queue.status(Id(2)) == :canceled
   expect queue.affecting("trash") == [Id(3)]
   expect queue.preview_cancel(Id(4)).actions == [Id(4), Id(3)]
@@ -67,7 +75,8 @@ test "a save whose actions don't fit together is refused" {
     (`"relies_on":[1]`, `"relies_on":[5]`, 4),
   )
 
-  expect from_json(saved_json.replace(good, bad)) fails Damaged { id } and id == Id(blamed)
+  text = each(saved_json, counted_json)
+  expect from_json(text.replace(good, bad)) fails Damaged { id } and id == Id(blamed)
 }
 
 test "of all the ways to link three actions, a save is refused for just those with a cycle" {
@@ -119,11 +128,13 @@ fn field_names(text: Str) -> List<Text> {
   text.split_text(`":`).filter_map(before => before.cut_last('"').1).map(name => copy name)
 }
 
-test "a save that has lost any field is refused" {
-  names = field_names(saved_json).filter(name => name != "bo")  // That's a party.
+test "a save that has lost any field but its count is refused" {
+  // Bo is a party, and a save without its count reads as an earlier version's.
+  names = field_names(counted_json).filter(name => name != "bo" and name != "released")
   expect names.has("relies_on") and names.has("subjects") and names.has("canceled")
+  text = each(saved_json, counted_json)
   for name in names {
-    expect from_json(saved_json.replace("\"{name}\":", `"lost":`)) fails json.Error { .. }
+    expect from_json(text.replace("\"{name}\":", `"lost":`)) fails json.Error { .. }
   }
 }
 
