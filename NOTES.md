@@ -1,28 +1,7 @@
 # Notes
 
 ## Open questions about the spec
-- **What do subjects decide?** The spec gives no rule for them, so they hold nothing back. They're
-  for finding the actions that affect something, and for showing what a cancellation touches. If
-  actions on one subject went in order, "restore this file" would wait behind "empty the trash".
-  A caller who wants an order says so with `relies_on`.
-- **Who has to approve an early release?** Every approver that was named when the action was
-  submitted. With none named, it can't go early.
-- **Who may edit, object or cancel?** Anyone whom the calling program lets. The package takes its
-  word for who a party is.
-- **When is it too late?** Once the action has been released, and not as soon as its period is over.
-- **Can an edit change the delay or the approvers?** No, since that would be an early release that
-  nobody approved.
-- **Should a cancellation be refused if its preview is out of date?** It isn't. It takes the
-  dependents that there are when it's called, including any that were added since the preview. The
-  alternative is to pass the preview to `cancel`, which gives it a third outcome that the spec lacks.
-- **Should an edit be able to mend a period that was set by a wrong clock?** It can't, since it never
-  ends a period sooner. An action that was submitted or edited while the clock was a year ahead waits
-  that year, unless it's approved or canceled. Otherwise, setting the clock back could hurry one out.
-- **How long can a chain of waiting actions be?** The spec gives no sizes. In a chain of 20,000, an
-  edit that adds a link in the middle or is refused as `:circular` takes about 2 ms, so one for each
-  action takes 30 to 40 s. Keeping the actions ranked would cut that, but is more state to maintain.
-- **May a queue forget old cancellations?** It never does, so every save grows by an id for each one.
-  The alternative is a call that forgets old ids, after which their status would be unknown.
+None.
 
 ## Rules that always hold
 1. Nothing takes effect before its period is over, unless all of its approvers agreed.
@@ -40,6 +19,15 @@
 9. An edit never changes another action's period, draft or objections.
 
 ## Other rules that a user would notice
+- Subjects hold nothing back. A caller who wants an order says so with `relies_on`.
+- Every named approver has to agree to an early release. With none named, an action can't go early.
+- The caller decides who may act, and the package takes its word for who a party is.
+- It's too late once an action has been released, and not as soon as its period is over.
+- An edit can't change the delay or the approvers.
+- A cancellation takes the dependents that there are when it's called, whatever an earlier preview said.
+- Canceled ids are kept for good, so every save grows by an id for each one.
+- An edit that adds a link in the middle of a very long chain, or is refused as `:circular`, may be
+  slow: about 2 ms in a chain of 20,000.
 - An action can go at the very moment that its period ends. A delay of zero is allowed, and a negative
   one is refused. A period that would outlast the range of a Moment ends at the last Moment.
 - Of the actions that can go, the one that matured or was fully approved first goes first. A tie goes
@@ -52,9 +40,12 @@
 - Every edit restarts the period and clears approvals, even one that changes nothing.
 - An action can rely on one that was released, but not on one that's canceled or unknown.
 - Canceling a canceled action succeeds, and takes nothing.
-- If the clock is set back, releases wait for it to catch up, and an edit never ends a period sooner.
+- If the clock is set back, releases wait for it to catch up.
+- An edit never ends a period sooner. After a wrong clock, cancel the action and submit it again.
 - Ids and revisions count up to 2^56, which only a made-up save can bring within reach. A submit or
   an edit that would go past that is refused with `:out_of_numbers`, and the rest of the queue works.
   That counts the revisions of the dependents that have approvers, and comes before `:circular`.
+- An earlier version's save keeps its approvals, even those that outlived an edit of a prerequisite
+  under that version, since nothing in it marks them.
 - A Draft that's read from JSON or bytes needs `subjects` and `relies_on`, even if they're empty.
 - Parties and subjects are compared byte for byte.
