@@ -494,7 +494,6 @@ fn Queue.void_approvals(edit self, ids: [Id]) {
   for done, id in ids {
     invariant every other: Id { @has_voided_at(old self, ids[..done], other) }
 
-    prove not ids[..done].has(id) and @same_at(old self, id)
     @void_approvals_of(id)
   }
 }

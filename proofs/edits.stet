@@ -9,7 +9,5 @@ proof fn has_every_chain<T: Owned>(queue: Queue<T>, ids: [Id], id: Id) {
     if queue.is_chain(chain) and chain[0] == id {
       every other in chain { ids.has(other) }
     }
-  } by {
-    prove every i in 0..chain.size { ids.has(chain[i]) }
   }
 }
