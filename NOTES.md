@@ -10,19 +10,24 @@ None.
 4. An edit restarts the period. No action goes early on an approval of a revision from before the
    last edit of that action, or of anything that it then relied on, directly or through others.
 5. A cancellation takes the action and all that relies on it, as a preview at that moment would say,
-   or else says that it's too late and changes nothing.
-6. Nothing takes effect twice, or after it was canceled.
+   or else says that it's too late and changes nothing. It never takes a running action.
+6. Nothing is released twice, or goes after it was canceled. An action that was started is handed out
+   again, by a start or a release, only after its latest attempt was reported as failed.
 7. Nothing is lost: an action that has matured, and that nothing holds back, is released. Actions
    never wait for each other.
 8. A queue's own save can always be restored, and has every action as it was. One that has a count
-   of releases, and has only lost waiting actions or canceled ids, never can.
+   of releases, and has only lost actions, canceled ids or an action's attempts, never can.
 9. An edit never changes another action's period, draft or objections.
+10. No attempt starts under an objection, before the period is over or waived, or before everything
+    that the action relies on is released.
+11. Only a report ends an attempt. Neither time nor a restart does.
+12. An action doesn't go while it's stalled, or before its pause has passed, even if it's approved.
 
 ## Other rules that a user would notice
 - Subjects hold nothing back. A caller who wants an order says so with `relies_on`.
 - Every named approver has to agree to an early release. With none named, an action can't go early.
 - The caller decides who may act, and the package takes its word for who a party is.
-- It's too late once an action has been released, and not as soon as its period is over.
+- It's too late once an action is running or released, and not as soon as its period is over.
 - An edit can't change the delay or the approvers.
 - A cancellation takes the dependents that there are when it's called, whatever an earlier preview said.
 - Canceled ids are kept for good, so every save grows by an id for each one.
@@ -31,7 +36,12 @@ None.
 - An action can go at the very moment that its period ends. A delay of zero is allowed, and a negative
   one is refused. A period that would outlast the range of a Moment ends at the last Moment.
 - Of the actions that can go, the one that matured or was fully approved first goes first. A tie goes
-  to the one that was submitted first.
+  to the one that was submitted first. The end of a pause counts instead, if it's later.
+- A pause counts from the time in the report, and has a delay's limits. A negative one is refused as
+  `:negative_delay`, but only if the report is for the running attempt.
+- A pause that has passed still shows, and sets the action's turn, until it's started or resumed.
+- Resuming an action that has no stall or pause succeeds. A resumed action takes its old turn.
+- The latest failure's reason stays through an edit, a resume and the next attempt. It may be empty.
 - An action's period runs while it's objected to, and while it waits for another.
 - A party has one objection to an action, and objecting again replaces its reason. Withdrawing one
   that isn't there returns false.
@@ -45,6 +55,8 @@ None.
 - Ids and revisions count up to 2^56, which only a made-up save can bring within reach. A submit or
   an edit that would go past that is refused with `:out_of_numbers`, and the rest of the queue works.
   That counts the revisions of the dependents that have approvers, and comes before `:circular`.
+- Attempts count as far. A start is refused with `:out_of_numbers` while it's the turn of an action
+  that has none left, so cancel that one, object to it or release it.
 - An earlier version's save keeps its approvals, even those that outlived an edit of a prerequisite
   under that version, since nothing in it marks them.
 - A Draft that's read from JSON or bytes needs `subjects` and `relies_on`, even if they're empty.
