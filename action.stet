@@ -3,6 +3,7 @@
 import bytes { Bytes }
 import json { Json }
 import time
+import ./attempts { Attempts }
 
 // Names an action in the queue that it was submitted to. Ids rise from 1, and are never reused,
 // except that a restored queue doesn't know of those that were given out after its save.
@@ -47,11 +48,13 @@ pub Draft<T: Copy + Owned> is StandIn {
 pub type Refusal =
   | negative_delay
   | unknown(Id)
-  | too_late(Id)
+  | too_late(Id)  // It has been released.
+  | too_late_running(Id)
   | canceled(Id)
   | circular(Id)
   | not_an_approver
   | wrong_revision(current: Size)
+  | wrong_attempt(Id)
   | out_of_numbers  // Only a save that starts the count near 2^56 can lead to this.
 
 pub Refusal is Shown {
@@ -60,10 +63,12 @@ pub Refusal is Shown {
       :negative_delay => "a delay can't be negative"
       :unknown(id) => "there's no action {Int(id)}"
       :too_late(id) => "it's too late, since action {Int(id)} has been released"
+      :too_late_running(id) => "it's too late, since action {Int(id)} is running"
       :canceled(id) => "action {Int(id)} has been canceled"
       :circular(id) => "relying on action {Int(id)} would make the action wait for itself"
       :not_an_approver => "that party isn't one of the action's approvers"
       :wrong_revision(current) => "the approval isn't for the action's current revision, {current}"
+      :wrong_attempt(id) => "that attempt of action {Int(id)} isn't running"
       :out_of_numbers => "there are no ids or revision numbers left"
     }
   }
@@ -82,6 +87,7 @@ pub type Action<T: Owned> {
   pub readonly objections: Map<Party, Text>,  // Each open objection's reason.
   pub readonly approvals: Set<Party>,
   pub readonly approved_at: Moment?,  // When the last of the approvers agreed.
+  pub readonly attempts: Attempts?,   // This is none until it's first started.
 }
   claim @delay >= 0s, "can't have a negative delay"
   claim every party in @approvals { @approvers.has(party) }, "can't be approved by a stranger"
@@ -108,8 +114,14 @@ internal fn Action.new(
     objections: Map(),
     approvals: Set(),
     approved_at: none,
+    attempts: none,
   }
 }
+
+// How many attempts it has had, counting one that's running.
+pub fn Action.attempt_count(self) -> Size { @attempts?.count else 0 }
+
+pub fn Action.is_running(self) -> Bool { @attempts is not none }
 
 // Whether it has approvers, and all of them have agreed to this revision.
 pub spec fn Action.is_approved(self) -> Bool {
@@ -119,17 +131,18 @@ pub spec fn Action.is_approved(self) -> Bool {
 // Whether nothing about the action itself stops it from going now.
 pub spec fn Action.is_ready(self, now: Moment) -> Bool {
   @objections.size == 0
+    and not @is_running()
     and (now >= @period_ends or (@is_approved() and @approved_at is some(at) and now >= at))
 }
 
 // Returns the time from which this action may go, unless another holds it back. It's none while
-// there's an objection.
+// there's an objection, or it's running.
 internal fn Action.ready_at(self) -> Moment? {
-  claim (result is none) == (@objections.size > 0)
+  claim (result is none) == (@objections.size > 0 or @is_running())
   claim if result is some(at) { at == @period_ends or (at < @period_ends and @is_approved()) }
   claim every now: Moment { @is_ready(now) == (result is some(at) and at <= now) }
 
-  if not @objections.is_empty() { return none }
+  if not @objections.is_empty() or @is_running() { return none }
   if @approved_at is some(approved_at) { min(approved_at, @period_ends) } else { @period_ends }
 }
 
@@ -172,6 +185,8 @@ internal fn Action.void_approvals(edit self) {
   @approved_at = none
 }
 
+internal fn Action.start(edit self, now: Moment) { @attempts = Attempts.first(now) }
+
 // The rest is for claims about what a call leaves alone.
 
 pub spec fn Action.same_terms(self, was: Action<T>) -> Bool {
@@ -186,6 +201,7 @@ pub spec fn Action.is_edit_of(self, was: Action<T>, draft: Draft<T>, now: Moment
     and @approved_at is none
     and @same_terms(was)
     and identical(@objections, was.objections)
+    and identical(@attempts, was.attempts)
 }
 
 pub spec fn Action.same_but_for_next_revision(self, was: Action<T>) -> Bool {
@@ -196,6 +212,7 @@ pub spec fn Action.same_but_for_next_revision(self, was: Action<T>) -> Bool {
     and identical(@draft, was.draft)
     and @period_ends == was.period_ends
     and identical(@objections, was.objections)
+    and identical(@attempts, was.attempts)
 }
 
 pub spec fn Action.same_but_for_objection(self, was: Action<T>, party: Str) -> Bool {

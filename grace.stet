@@ -1,7 +1,7 @@
 // Holds actions for a period in which they can be canceled, and then releases them.
 //
 // A Queue is a plain value. It never reads the clock, waits or carries out an action: the caller
-// passes in the time, and does whatever is released.
+// passes in the time, and does whatever is started or released.
 
 pub module
 
@@ -10,6 +10,7 @@ part rules, saving, proofs/edits, proofs/releases
 must only panic explicitly
 
 import ./action as actions
+import ./attempts
 import ./index { Index }
 import ./schedule as schedules { Schedule }
 
@@ -18,10 +19,14 @@ pub type Party = actions.Party
 pub type Subject = actions.Subject
 pub type Draft<T: Owned> = actions.Draft<T>
 pub type Action<T: Owned> = actions.Action<T>
+pub type Attempts = attempts.Attempts
 pub type Refusal = actions.Refusal
 pub type Upcoming = schedules.Upcoming
 
-pub type Status = waiting | released | canceled
+pub type Status = waiting | running | released | canceled
+
+// An attempt that has just begun. A report on it names both of these.
+pub data Started { id: Id, attempt: Size }
 
 // What a cancellation would take with it.
 pub data Preview {
@@ -32,11 +37,12 @@ pub data Preview {
 // T is the payload, which tells the caller what to do when an action is released.
 pub type Queue<T: Owned> {
   submitted: Size,
-  actions: Map<Id, Action<T>>,  // Only those that are waiting.
+  actions: Map<Id, Action<T>>,  // Only those that are waiting or running.
   canceled: Set<Id>,            // Any other id that has been given out was released.
   schedule: Schedule,
   by_subject: Index<Subject>,
   with_approvers: Set<Id>,
+  running_ids: Set<Id>,
 }
   claim every id in @canceled { 1 <= Int(id) <= @submitted }
   claim every id, action in @actions {
@@ -50,6 +56,10 @@ pub type Queue<T: Owned> {
   }
   // Nor do any wait for each other.
   claim @schedule.is_acyclic()
+  // Nothing holds a running action back, so it can be released whenever it's done.
+  claim every _, action in @actions {
+    if action.is_running() { is_unhindered(@actions, action) }
+  }
   // The schedule agrees with the actions.
   claim every id: Id { @schedule.time(id) == time_in(@actions, id) }
   claim every a: Id, b: Id { @schedule.waits_for(a, b) == waits_in(@actions, a, b) }
@@ -58,6 +68,7 @@ pub type Queue<T: Owned> {
     @by_subject.has(subject, id) == affects_in(@actions, id, subject)
   }
   claim every id: Id { @with_approvers.has(id) == has_approvers_in(@actions, id) }
+  claim every id: Id { @running_ids.has(id) == is_running_in(@actions, id) }
   // Once an action is released or canceled, it stays that way.
   claim every method {
     every id: Id {
@@ -79,16 +90,21 @@ pub fn Queue.new() -> Queue<T> {
     schedule: Schedule.new(),
     by_subject: Index.new(),
     with_approvers: Set(),
+    running_ids: Set(),
   }
 }
 
 // Returns none for an id that this queue hasn't given out.
 pub fn Queue.status(self, id: Id) -> Status? {
   if not 1 <= Int(id) <= @submitted { return none }
-  if @actions.has(id) { :waiting } else if @canceled.has(id) { :canceled } else { :released }
+  if @actions.get(id) is some(action) {
+    return if action.is_running() { :running } else { :waiting }
+  }
+
+  if @canceled.has(id) { :canceled } else { :released }
 }
 
-// Returns an action for as long as it waits.
+// Returns an action for as long as it's waiting or running.
 pub fn Queue.get(self, id: Id) -> read Action<T>? { @actions.get(id) }
 
 // Returns the actions that are waiting, in the order that they were submitted.
@@ -96,10 +112,13 @@ pub fn Queue.waiting(self) -> List<Id> {
   claim every id: Id { result.has(id) == (@status(id) == :waiting) }
   claim actions.is_rising(result)
 
-  @actions.keys().sorted()
+  @actions.keys().filter(id => not @running_ids.has(id)).sorted()
 }
 
-// Returns the waiting actions that affect a subject, in the order that they were submitted.
+// Returns the actions that are running, in the order that they were submitted.
+pub fn Queue.running(self) -> List<Id> { @running_ids.keys().sorted() }
+
+// Returns the waiting and running actions that affect a subject, in the order of submission.
 pub fn Queue.affecting(self, subject: Str) -> List<Id> {
   claim every id: Id {
     result.has(id) == (@get(id) is some(action) and action.draft.subjects.has(subject))
@@ -137,9 +156,10 @@ pub fn Queue.submit(
       and added.revision == 1
       and added.approvals.size == 0
       and added.objections.size == 0
+      and added.attempts is none
   }
 
-  prerequisites = @still_waiting(draft.relies_on)
+  prerequisites = @unreleased(draft.relies_on)
   if @submitted == Size.largest() { fail :out_of_numbers }
   id = Id(@submitted + 1)
   action = Action.new(id, draft, delay, approvers, now)
@@ -159,7 +179,9 @@ pub fn Queue.submit(
 // So each that has approvers loses its approvals too, and goes up a revision.
 pub fn Queue.revise(edit self, id: Id, take draft: Draft<T>, now: Moment) fails Refusal {
   claim terminates
-  claim if (old self).get(id) is some(was) and (old self).can_rely_on((old draft).relies_on) {
+  claim if (old self).get(id) is some(was)
+      and not was.is_running()
+      and (old self).can_rely_on((old draft).relies_on) {
     if was.revision < Size.largest()
         and (old self).have_revisions_left((old self).dependents_with_approvers(id)) {
       succeeds or fails :circular(_)
@@ -197,7 +219,7 @@ pub fn Queue.revise(edit self, id: Id, take draft: Draft<T>, now: Moment) fails 
   }
 
   @check_waiting(id)
-  prerequisites = @still_waiting(draft.relies_on)
+  prerequisites = @unreleased(draft.relies_on)
   dependents = @dependents_with_approvers(id)
   if @known(id).revision == Size.largest() { fail :out_of_numbers }
   if dependents.any(other => @known(other).revision == Size.largest()) { fail :out_of_numbers }
@@ -262,7 +284,10 @@ pub fn Queue.withdraw_objection(edit self, id: Id, party: Str) -> Bool fails Ref
 // Pass the revision that the party was shown, so that they can't approve an edit they haven't seen.
 pub fn Queue.approve(edit self, id: Id, party: Str, revision: Int, now: Moment) fails Refusal {
   claim succeeds
-    == ((old self).get(id) is some(was) and was.approvers.has(party) and revision == was.revision)
+    == ((old self).get(id) is some(was)
+      and not was.is_running()
+      and was.approvers.has(party)
+      and revision == was.revision)
   claim if fails :too_late(other) { (old self).status(other) == :released }
   claim if fails { identical(self, old self) } else { @same_except(old self, id) }
   claim if succeeds {
@@ -286,6 +311,7 @@ pub fn Queue.preview_cancel(self, id: Id) -> Preview fails Refusal {
   claim match @status(id) {
     none => fails :unknown(_)
     :released => fails :too_late(_)
+    :running => fails :too_late_running(_)
     :waiting | :canceled => succeeds and result.actions == @taken_with(id)
   }
 
@@ -317,12 +343,13 @@ pub fn Queue.preview_cancel(self, id: Id) -> Preview fails Refusal {
 }
 
 // Cancels an action and all that rely on it, directly or through others, and returns them. It's
-// only too late once the action has been released. Canceling again succeeds, and returns nothing.
+// only too late if it's running or released. Canceling again succeeds, and returns nothing.
 pub fn Queue.cancel(edit self, id: Id) -> List<Action<T>> fails Refusal {
   claim terminates
   claim match (old self).status(id) {
     none => fails :unknown(_)
     :released => fails :too_late(_)
+    :running => fails :too_late_running(_)
     :waiting | :canceled => succeeds and @status(id) == :canceled
   }
 
@@ -420,24 +447,43 @@ pub fn Queue.release(edit self, now: Moment) -> List<Action<T>> {
   released
 }
 
-// Returns an action that's known to be waiting. An index would leave a guard that takes claims to
+// Starts an attempt at the action that `release_next` would give. Read its payload with `get`. It's
+// then running until that attempt is reported on, however long that takes.
+pub fn Queue.start(edit self, now: Moment) -> Started? {
+  Upcoming { id, at } = try @upcoming()
+  if now < at { return none }
+  edit action = @actions.get(id) else panic("only a waiting action is scheduled")
+  action.start(now)
+  @schedule.set_time(id, none)
+  @running_ids.add(id)
+  Started { id, attempt: action.attempt_count() }
+}
+
+// Releases a running action, which frees its dependents. Returns it as it was while it ran.
+pub fn Queue.report_done(edit self, id: Id, attempt: Int) -> Action<T> fails Refusal {
+  @check_running(id, attempt)
+  @remove(id)
+}
+
+// Returns an action that's known to be here. An index would leave a guard that takes claims to
 // prove, and every importer's release would have to prove them again.
 fn Queue.known(self, id: Id) -> read Action<T> {
   proved require @actions.has(id)
 
-  @actions.get(id) else panic("the action is waiting")
+  @actions.get(id) else panic("the action is waiting or running")
 }
 
-// Takes out a waiting action, which then counts as released.
+// Takes out an action, which then counts as released.
 fn Queue.remove(edit self, id: Id) -> Action<T> {
   proved require @actions.has(id)
   claim identical(some(result), (old self).get(id)) and @status(id) == :released
   claim @same_except(old self, id) and @actions.size == old @actions.size - 1
 
-  action = @actions.swap_remove(id) else panic("only a waiting action is scheduled")
+  action = @actions.swap_remove(id) else panic("the action is waiting or running")
   @schedule.remove(id)
   @by_subject.remove_all(action.draft.subjects, id)
   @with_approvers.swap_remove(id)
+  @running_ids.swap_remove(id)
   action
 }
 
@@ -514,16 +560,28 @@ fn Queue.check_waiting(self, id: Id) fails Refusal {
   status = @status(id) else fail :unknown(id)
   match status {
     :waiting => {}
+    :running => fail :too_late_running(id)
     :released => fail :too_late(id)
     :canceled => fail :canceled(id)
   }
 }
 
-// A waiting action's dependents can't have been released, so it's never too late for just some.
+fn Queue.check_running(self, id: Id, attempt: Int) fails Refusal {
+  status = @status(id) else fail :unknown(id)
+  match status {
+    :waiting => fail :wrong_attempt(id)
+    :running => if attempt != @known(id).attempt_count() { fail :wrong_attempt(id) }
+    :released => fail :too_late(id)
+    :canceled => fail :canceled(id)
+  }
+}
+
+// A waiting action's dependents are all waiting too, so it's never too late for just some.
 fn Queue.taken_with(self, id: Id) -> List<Id> fails Refusal {
   claim match @status(id) {
     none => fails :unknown(_)
     :released => fails :too_late(_)
+    :running => fails :too_late_running(_)
     :canceled => succeeds and result == []
     :waiting => succeeds and @is_with_dependents(result, id)
   }
@@ -536,7 +594,7 @@ fn Queue.taken_with(self, id: Id) -> List<Id> fails Refusal {
 }
 
 // Checks that a draft may rely on these actions, and returns those that it has to wait for.
-fn Queue.still_waiting(self, relies_on: [Id]) -> List<Id> fails Refusal {
+fn Queue.unreleased(self, relies_on: [Id]) -> List<Id> fails Refusal {
   claim succeeds == @can_rely_on(relies_on)
   claim never fails :too_late(_)
   claim never fails :circular(_)
@@ -544,20 +602,20 @@ fn Queue.still_waiting(self, relies_on: [Id]) -> List<Id> fails Refusal {
     every id: Id { result.has(id) == (relies_on.has(id) and @actions.has(id)) }
   }
 
-  var waiting = List<Id>()
+  var found = List<Id>()
   for done, id in relies_on {
     invariant @can_rely_on(relies_on[..done])
     invariant every a: Id {
-      waiting.has(a) == (relies_on[..done].has(a) and @actions.has(a))
+      found.has(a) == (relies_on[..done].has(a) and @actions.has(a))
     }
 
     status = @status(id) else fail :unknown(id)
     match status {
-      :waiting => waiting.push(id)
+      :waiting | :running => found.push(id)
       :released => {}
       :canceled => fail :canceled(id)
     }
   }
 
-  waiting
+  found
 }

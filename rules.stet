@@ -31,7 +31,7 @@ pub spec fn Queue.releases_none_held(self, before: Queue<T>) -> Bool {
   }
 }
 
-// Whether each action that's still waiting has its terms and no less of its period, and has no
+// Whether each action that's still here has its terms and no less of its period, and has no
 // approval of another draft.
 pub spec fn Queue.edits_start_afresh(self, before: Queue<T>) -> Bool {
   every id: Id {
@@ -44,7 +44,7 @@ pub spec fn Queue.edits_start_afresh(self, before: Queue<T>) -> Bool {
   }
 }
 
-// Whether these actions are waiting, and each relies on the one before it.
+// Whether these actions are waiting or running, and each relies on the one before it.
 pub spec fn Queue.is_chain(self, ids: [Id]) -> Bool {
   ids.size > 0
     and @actions.has(ids[0])
@@ -120,7 +120,7 @@ pub spec fn Queue.can_all_go(self, group: [Id], now: Moment) -> Bool {
 }
 
 pub spec fn Queue.can_rely_on(self, ids: [Id]) -> Bool {
-  every id in ids { @status(id) == :waiting or @status(id) == :released }
+  every id in ids { @status(id) is :waiting | :running | :released }
 }
 
 pub spec fn Queue.have_revisions_left(self, ids: [Id]) -> Bool {
@@ -201,7 +201,12 @@ spec fn is_listed_as<T: Owned>(waiting: Map<Id, Action<T>>, list: [Action<T>]) -
     }
 }
 
-// What a schedule and the indexes should say about these waiting actions.
+// Whether an action has no objection, and relies on none of these unreleased ones.
+spec fn is_unhindered<T: Owned>(waiting: Map<Id, Action<T>>, action: Action<T>) -> Bool {
+  action.objections.size == 0 and every other in action.draft.relies_on { not waiting.has(other) }
+}
+
+// What a schedule and the indexes should say about these actions, which are yet to be released.
 
 spec fn time_in<T: Owned>(waiting: Map<Id, Action<T>>, id: Id) -> Moment? {
   (try waiting.get(id)).ready_at()
@@ -213,6 +218,10 @@ spec fn waits_in<T: Owned>(waiting: Map<Id, Action<T>>, id: Id, other: Id) -> Bo
 
 spec fn has_approvers_in<T: Owned>(waiting: Map<Id, Action<T>>, id: Id) -> Bool {
   waiting.get(id) is some(action) and action.approvers.size > 0
+}
+
+spec fn is_running_in<T: Owned>(waiting: Map<Id, Action<T>>, id: Id) -> Bool {
+  waiting.get(id) is some(action) and action.is_running()
 }
 
 spec fn affects_in<T: Owned>(waiting: Map<Id, Action<T>>, id: Id, subject: Subject) -> Bool {

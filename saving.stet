@@ -8,7 +8,7 @@ import json { Json }
 // All of a queue's state. It can be written as JSON or as bytes if the payload can.
 pub data Saved<T: Owned> {
   submitted: Size,
-  waiting: List<Action<T>>,
+  waiting: List<Action<T>>,  // All that are yet to be released, so the running ones too.
   canceled: List<Id>,
   // How many ids are in neither list, so that a lost one can't pass for released. Earlier versions
   // didn't write this.
@@ -39,7 +39,7 @@ pub fn Queue.save<T: Owned + Copy>(self) -> Saved<T> {
   claim @is_saved_as(result) and result.lists_each_once()
   claim result.released is not none and result.adds_up()
 
-  ids = @waiting()
+  ids = @actions.keys().sorted()
   var waiting = List<Action<T>>()
   for done, id in ids {
     invariant waiting.size == done
@@ -98,6 +98,7 @@ pub fn Queue.restore<T: Owned + Copy>(saved: Saved<T>) -> Queue<T> fails Damaged
     waiting[id] = action
   }
 
+  running_ids = running_among(waiting)
   schedule = schedule_of(waiting)
   prove every queue: Queue<T> {
     if queue.has_all_in(saved) { schedule.is_acyclic() }
@@ -112,7 +113,7 @@ pub fn Queue.restore<T: Owned + Copy>(saved: Saved<T>) -> Queue<T> fails Damaged
 
   if schedule.action_on_cycle() is some(id) { fail Damaged { id } }
   if not saved.adds_up() { fail Miscounted {} }
-  Queue { submitted, actions: waiting, canceled, schedule, by_subject, with_approvers }
+  Queue { submitted, actions: waiting, canceled, schedule, by_subject, with_approvers, running_ids }
 }
 
 // A save that has no count can't be checked, and passes.
@@ -123,6 +124,21 @@ fn Saved.adds_up(self) -> Bool {
 // Whether an id has been given out, and hasn't been canceled.
 fn is_live(id: Id, submitted: Size, canceled: Set<Id>) -> Bool {
   1 <= Int(id) <= submitted and not canceled.has(id)
+}
+
+// Returns the running actions, or fails if something should have kept one from starting.
+fn running_among<T: Owned>(waiting: Map<Id, Action<T>>) -> Set<Id> fails Damaged {
+  var running = Set<Id>()
+  for id, action in waiting {
+    if not action.is_running() { continue }
+    if not action.objections.is_empty() or action.draft.relies_on.any(other => waiting.has(other)) {
+      fail Damaged { id }
+    }
+
+    running.add(id)
+  }
+
+  running
 }
 
 fn schedule_of<T: Owned>(waiting: Map<Id, Action<T>>) -> Schedule {

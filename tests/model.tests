@@ -2,7 +2,7 @@
 // its code.
 
 import bytes
-import grace { Draft, Id, Miscounted, Queue, Refusal, Saved, Status, Upcoming }
+import grace { Draft, Id, Miscounted, Queue, Refusal, Saved, Started, Status, Upcoming }
 import json
 import random
 import ./helpers { at }
@@ -17,6 +17,7 @@ data Entry {
   status: Status = :waiting,
   objectors: List<Text> = [],
   approvals: List<(Text, Moment)> = [],  // Every one for this revision, as they came.
+  attempts: List<Moment> = [],           // When each began.
 }
 
 fn Entry.matures(self) -> Moment { (@starts.max() else panic("it was submitted")) + @delay }
@@ -43,11 +44,23 @@ fn Model.waiting_entry(self, id: Id) -> edit Entry fails Refusal {
   edit entry = @entry(id)
   if entry.status == :released { fail Refusal.too_late(id) }
   if entry.status == :canceled { fail Refusal.canceled(id) }
+  if entry.status == :running { fail Refusal.too_late_running(id) }
   entry
 }
 
+fn Model.running_entry(self, id: Id, attempt: Int) -> edit Entry fails Refusal {
+  edit entry = @entry(id)
+  if entry.status == :released { fail Refusal.too_late(id) }
+  if entry.status == :canceled { fail Refusal.canceled(id) }
+  if entry.status == :waiting or attempt != entry.attempts.size { fail Refusal.wrong_attempt(id) }
+  entry
+}
+
+// Looks among the waiting and the running actions.
 fn Model.ids_where(self, test: fn(Entry) -> Bool) -> List<Id> {
-  @entries.filter(entry => entry.status == :waiting and test(entry)).map(entry => entry.id)
+  @entries
+    .filter(entry => entry.status is :waiting | :running and test(entry))
+    .map(entry => entry.id)
 }
 
 fn Model.upcoming(self) -> Upcoming? {
@@ -96,11 +109,13 @@ type Step =
   | cancel(Id)
   | release_next
   | release
+  | start
+  | report_done(Id, attempt: Int)
   | restart(Format)
 
 type Format = json | bytes
 
-// Takes a step, and returns the actions that it made, changed, canceled or released.
+// Takes a step, and returns the actions that it made, changed, canceled, started or released.
 fn Model.apply(edit self, step: Step, now: Moment) -> List<Id> {
   match step {
     :submit(draft, delay, approvers) => {
@@ -151,6 +166,15 @@ fn Model.apply(edit self, step: Step, now: Moment) -> List<Id> {
       var released = List<Id>()
       while @release_next(now) is some(id) { released.push(id) }
       return released
+    }
+    :start => if @release_next(now) is some(id) {
+      edit entry = @entry(id)
+      entry = Entry { ..entry, status: :running, attempts: entry.attempts + [now] }
+      return [id]
+    }
+    :report_done(id, attempt) => {
+      @running_entry(id, attempt).status = :released
+      return [id]
     }
     :restart(_) => {}
   }
@@ -213,6 +237,11 @@ fn apply(edit queue: Queue<Int>, model: Model, step: Step, now: Moment) -> List<
       return checked_ids([action], model)
     }
     :release => return checked_ids(queue.release(now), model)
+    :start => if queue.start(now) is some(Started { id, attempt }) {
+      expect attempt == model.entry(id).attempts.size
+      return [id]
+    }
+    :report_done(id, attempt) => return checked_ids([queue.report_done(id, attempt)], model)
     :restart(format) => queue = restarted(queue, format)
   }
 
@@ -240,6 +269,15 @@ fn some_revision(edit rng: random.Rng, model: Model, id: Id) -> Int {
   current + [0, 0, 0, -1, 1][rng.below(5)]
 }
 
+// Mostly an attempt that's running.
+fn some_attempt(edit rng: random.Rng, model: Model) -> (Id, Int) {
+  var id = some_id(edit rng, model)
+  running = model.ids_where(entry => entry.status == :running)
+  if rng.below(4) > 0 and rng.choice(running) is some(chosen) { id = chosen }
+  latest = model.entries.first_where(entry => entry.id == id)?.attempts.size else 1
+  (id, latest + [0, 0, 0, 0, -1, 1][rng.below(6)])
+}
+
 fn some_step(edit rng: random.Rng, model: Model) -> Step {
   id = some_id(edit rng, model)
   draft = Draft {
@@ -248,7 +286,8 @@ fn some_step(edit rng: random.Rng, model: Model) -> Step {
     relies_on: List.filled_by(rng.below(3), _ => some_id(edit rng, model)),
   }
 
-  match rng.below(22) {
+  (reported, attempt) = some_attempt(edit rng, model)
+  match rng.below(27) {
     0..=4 => :submit(draft, 1s * (rng.below(30) - 1), some_names(edit rng))
     5..=7 => :revise(id, draft)
     8..=9 => :object(id, some_name(edit rng))
@@ -257,7 +296,9 @@ fn some_step(edit rng: random.Rng, model: Model) -> Step {
     17 => :cancel(id)
     18 => :release_next
     19 => :release
-    20 => :restart(:json)
+    20..=23 => :start
+    24 => :report_done(reported, attempt)
+    25 => :restart(:json)
     else => :restart(:bytes)
   }
 }
@@ -277,13 +318,15 @@ fn check_action(action: grace.Action<Int>, entry: Entry) {
   expect action.period_ends == entry.matures()
   expect action.approvals == Set.of(entry.approvals.map(((party, _)) => party))
   expect Set.of(action.objections.keys()) == Set.of(entry.objectors)
+  expect action.attempt_count() == entry.attempts.size
+  expect action.attempts?.latest_began == entry.attempts.last()
 }
 
 type Outcome = done(List<Id>) | refused(Refusal)
 
 test "a queue agrees with the model after every step" (seed: u32) {
   var rng = random.new(seed), queue = Queue<Int>.new(), model = Model {}, now = at(0s)
-  for _ in 0..150 {
+  for _ in 0..200 {
     now += some_tick(edit rng)
     step = some_step(edit rng, model)
     expected = Outcome.done(model.apply(step, now)) catch refusal { Outcome.refused(refusal) }
@@ -293,7 +336,8 @@ test "a queue agrees with the model after every step" (seed: u32) {
 
     expect actual == expected
     expect model.entries.all(entry => queue.status(entry.id) == entry.status)
-    expect queue.waiting() == model.ids_where(_ => true)
+    expect queue.waiting() == model.ids_where(entry => entry.status == :waiting)
+    expect queue.running() == model.ids_where(entry => entry.status == :running)
     expect queue.upcoming() == model.upcoming()
     for entry in model.entries {
       if queue.get(entry.id) is some(action) { check_action(action, entry) }
@@ -309,6 +353,7 @@ test "a queue agrees with the model after every step" (seed: u32) {
     for name in names { _ = queue.withdraw_objection(id, name) }
   }
 
+  for id in queue.running() { _ = queue.report_done(id, model.entry(id).attempts.size) }
   _ = queue.release(now + 24h)
   expect queue.waiting() == []
 }

@@ -21,9 +21,13 @@ const saved_hex = "83742572e8f6fa4102a209a001fa3004579e5dd85df9b28eb909bfa3e71a8
   + "0d4c6145747261736845707572676541046143616e6e1b40e6a2d60360021b00a493d66143616e6ee083d0"
   + "2caa440d4c60466261636b75704101601a60e316046242626f4a77726f6e67206469736b011a60e3166004"
 
-// The same two, as they're written now.
+// The same two, with the count. That's still the JSON of a queue that has started nothing.
 const counted_json = saved_json.replace(`"canceled":[2]`, `"canceled":[2],"released":1`)
 const counted_hex = saved_hex.replace("83742572e8f6fa4102", "847425fab272e8f6fa410201")
+
+// Bytes also list the fields that are none, so they now have a place for attempts.
+const current_hex =
+  counted_hex.replace("a209a001", "a20aa001731b").replace("83d02caa440d4c", "e083d02caa440d4c")
 
 fn busy_queue() -> Queue<Text> {
   var queue = Queue<Text>.new()
@@ -39,12 +43,12 @@ fn busy_queue() -> Queue<Text> {
 }
 
 expect json.encode(busy_queue().save()) == counted_json
-expect codec.hex(bytes.encode(busy_queue().save())) == counted_hex
+expect codec.hex(bytes.encode(busy_queue().save())) == current_hex
 
 expect json.decode_saved<Saved<Text>>(counted_json) == busy_queue().save()
 expect json.decode_saved<Saved<Text>>(saved_json) == Saved { ..busy_queue().save(), released: none }
 
-expect codec.from_hex(counted_hex) is some(saved)
+expect codec.from_hex(each(counted_hex, current_hex)) is some(saved)
   and bytes.try_decode<Saved<Text>>(saved) == busy_queue().save()
 
 expect codec.from_hex(saved_hex) is some(saved)
