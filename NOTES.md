@@ -55,7 +55,7 @@ None.
 - Ids and revisions count up to 2^56, which only a made-up save can bring within reach. A submit or
   an edit that would go past that is refused with `:out_of_numbers`, and the rest of the queue works.
   That counts the revisions of the dependents that have approvers, and comes before `:circular`.
-- Attempts count as far. A start is refused with `:out_of_numbers` while it's the turn of an action
+- Attempts count as far. A start is refused with `:out_of_attempts` while it's the turn of an action
   that has none left, so cancel that one, object to it or release it.
 - An earlier version's save keeps its approvals, even those that outlived an edit of a prerequisite
   under that version, since nothing in it marks them.

@@ -46,7 +46,7 @@ pub Draft<T: Copy + Owned> is StandIn {
 
 // Why a call was refused. A refused call changes nothing.
 pub type Refusal =
-  | negative_delay
+  | negative_delay  // Or pause.
   | unknown(Id)
   | too_late(Id)  // It has been released.
   | too_late_running(Id)
@@ -55,7 +55,8 @@ pub type Refusal =
   | not_an_approver
   | wrong_revision(current: Size)
   | wrong_attempt(Id)
-  | out_of_numbers  // Only a save that starts the count near 2^56 can lead to this.
+  | out_of_numbers       // Only a save that starts the count near 2^56 can lead to this.
+  | out_of_attempts(Id)  // Or to this.
 
 pub Refusal is Shown {
   fn text(self) -> Text {
@@ -70,6 +71,7 @@ pub Refusal is Shown {
       :wrong_revision(current) => "the approval isn't for the action's current revision, {current}"
       :wrong_attempt(id) => "that attempt of action {Int(id)} isn't running"
       :out_of_numbers => "there are no ids or revision numbers left"
+      :out_of_attempts(id) => "action {Int(id)} has no attempt numbers left"
     }
   }
 }
@@ -121,7 +123,14 @@ internal fn Action.new(
 // How many attempts it has had, counting one that's running.
 pub fn Action.attempt_count(self) -> Size { @attempts?.count else 0 }
 
-pub fn Action.is_running(self) -> Bool { @attempts is not none }
+pub fn Action.is_running(self) -> Bool { @attempts?.state is :running }
+
+pub fn Action.is_stalled(self) -> Bool { @attempts?.state is :stalled }
+
+// The end of the pause that its latest failure gave, which may have passed already.
+pub fn Action.pause_ends(self) -> Moment? {
+  if @attempts?.state is :paused(until) { until } else { none }
+}
 
 // Whether it has approvers, and all of them have agreed to this revision.
 pub spec fn Action.is_approved(self) -> Bool {
@@ -132,18 +141,26 @@ pub spec fn Action.is_approved(self) -> Bool {
 pub spec fn Action.is_ready(self, now: Moment) -> Bool {
   @objections.size == 0
     and not @is_running()
+    and not @is_stalled()
+    and not (@pause_ends() is some(until) and now < until)
     and (now >= @period_ends or (@is_approved() and @approved_at is some(at) and now >= at))
 }
 
 // Returns the time from which this action may go, unless another holds it back. It's none while
-// there's an objection, or it's running.
+// there's an objection, or it's running or stalled.
 internal fn Action.ready_at(self) -> Moment? {
-  claim (result is none) == (@objections.size > 0 or @is_running())
-  claim if result is some(at) { at == @period_ends or (at < @period_ends and @is_approved()) }
+  claim (result is none) == (@objections.size > 0 or @is_running() or @is_stalled())
+  claim if result is some(at) {
+    at == @period_ends
+      or (at < @period_ends and @is_approved())
+      or (at > @period_ends and @pause_ends() == at)
+  }
+
   claim every now: Moment { @is_ready(now) == (result is some(at) and at <= now) }
 
-  if not @objections.is_empty() or @is_running() { return none }
-  if @approved_at is some(approved_at) { min(approved_at, @period_ends) } else { @period_ends }
+  if not @objections.is_empty() or @is_running() or @is_stalled() { return none }
+  due = if @approved_at is some(at) { min(at, @period_ends) } else { @period_ends }
+  if @pause_ends() is some(until) { max(due, until) } else { due }
 }
 
 internal fn Action.object(edit self, party: Str, reason: Str) { @objections[party] = reason }
@@ -185,7 +202,28 @@ internal fn Action.void_approvals(edit self) {
   @approved_at = none
 }
 
-internal fn Action.start(edit self, now: Moment) { @attempts = Attempts.first(now) }
+internal fn Action.start(edit self, now: Moment) {
+  proved require not @is_running()
+
+  if edit @attempts is some(attempts) {
+    if attempts.count == Size.largest() { fail Refusal.out_of_attempts(@id) }
+    attempts.start_next(now)
+  } else {
+    @attempts = Attempts.first(now)
+  }
+}
+
+internal fn Action.record_failure(edit self, reason: Str, now: Moment, pause: Duration?) {
+  proved require @is_running()
+
+  if pause is some(length) and length < 0s { fail Refusal.negative_delay }
+  edit attempts = @attempts else panic("a running action has had an attempt")
+  attempts.record_failure(reason, pause.map(length => now + length))
+}
+
+internal fn Action.resume(edit self) {
+  if edit @attempts is some(attempts) { attempts.resume() }
+}
 
 // The rest is for claims about what a call leaves alone.
 

@@ -20,6 +20,7 @@ pub type Subject = actions.Subject
 pub type Draft<T: Owned> = actions.Draft<T>
 pub type Action<T: Owned> = actions.Action<T>
 pub type Attempts = attempts.Attempts
+pub type AttemptState = attempts.AttemptState
 pub type Refusal = actions.Refusal
 pub type Upcoming = schedules.Upcoming
 
@@ -43,6 +44,7 @@ pub type Queue<T: Owned> {
   by_subject: Index<Subject>,
   with_approvers: Set<Id>,
   running_ids: Set<Id>,
+  stalled_ids: Set<Id>,
 }
   claim every id in @canceled { 1 <= Int(id) <= @submitted }
   claim every id, action in @actions {
@@ -69,6 +71,7 @@ pub type Queue<T: Owned> {
   }
   claim every id: Id { @with_approvers.has(id) == has_approvers_in(@actions, id) }
   claim every id: Id { @running_ids.has(id) == is_running_in(@actions, id) }
+  claim every id: Id { @stalled_ids.has(id) == is_stalled_in(@actions, id) }
   // Once an action is released or canceled, it stays that way.
   claim every method {
     every id: Id {
@@ -91,6 +94,7 @@ pub fn Queue.new() -> Queue<T> {
     by_subject: Index.new(),
     with_approvers: Set(),
     running_ids: Set(),
+    stalled_ids: Set(),
   }
 }
 
@@ -117,6 +121,9 @@ pub fn Queue.waiting(self) -> List<Id> {
 
 // Returns the actions that are running, in the order that they were submitted.
 pub fn Queue.running(self) -> List<Id> { @running_ids.keys().sorted() }
+
+// Returns the waiting actions that are stalled, in the order that they were submitted.
+pub fn Queue.stalled(self) -> List<Id> { @stalled_ids.keys().sorted() }
 
 // Returns the waiting and running actions that affect a subject, in the order of submission.
 pub fn Queue.affecting(self, subject: Str) -> List<Id> {
@@ -173,7 +180,8 @@ pub fn Queue.submit(
   id
 }
 
-// Edits an action, which restarts its period and clears its approvals. Its objections stay open.
+// Edits an action, which restarts its period and clears its approvals. Its objections stay open,
+// and so does any stall or pause.
 //
 // The actions that rely on it, directly or through others, were approved as part of the old plan.
 // So each that has approvers loses its approvals too, and goes up a revision.
@@ -449,7 +457,7 @@ pub fn Queue.release(edit self, now: Moment) -> List<Action<T>> {
 
 // Starts an attempt at the action that `release_next` would give. Read its payload with `get`. It's
 // then running until that attempt is reported on, however long that takes.
-pub fn Queue.start(edit self, now: Moment) -> Started? {
+pub fn Queue.start(edit self, now: Moment) -> Started? fails Refusal {
   Upcoming { id, at } = try @upcoming()
   if now < at { return none }
   edit action = @actions.get(id) else panic("only a waiting action is scheduled")
@@ -463,6 +471,33 @@ pub fn Queue.start(edit self, now: Moment) -> Started? {
 pub fn Queue.report_done(edit self, id: Id, attempt: Int) -> Action<T> fails Refusal {
   @check_running(id, attempt)
   @remove(id)
+}
+
+// Makes a running action wait again. It can't go until the pause has passed. With no pause it's
+// stalled, and can't go until it's resumed.
+pub fn Queue.report_failed(
+  edit self,
+  id: Id,
+  attempt: Int,
+  reason: Str,
+  now: Moment,
+  pause: Duration? = none,
+) fails Refusal {
+  @check_running(id, attempt)
+  edit action = @actions[id]
+  action.record_failure(reason, now, pause)
+  @schedule.set_time(id, action.ready_at())
+  @running_ids.swap_remove(id)
+  if action.is_stalled() { @stalled_ids.add(id) }
+}
+
+// Removes a waiting action's stall or pause, if it has one. Anything else that holds it still does.
+pub fn Queue.resume(edit self, id: Id) fails Refusal {
+  @check_waiting(id)
+  edit action = @actions[id]
+  action.resume()
+  @schedule.set_time(id, action.ready_at())
+  @stalled_ids.swap_remove(id)
 }
 
 // Returns an action that's known to be here. An index would leave a guard that takes claims to
@@ -484,6 +519,7 @@ fn Queue.remove(edit self, id: Id) -> Action<T> {
   @by_subject.remove_all(action.draft.subjects, id)
   @with_approvers.swap_remove(id)
   @running_ids.swap_remove(id)
+  @stalled_ids.swap_remove(id)
   action
 }
 

@@ -70,9 +70,10 @@ pub spec fn Queue.has_no_approval_from(self, before: Queue<T>, id: Id) -> Bool {
   }
 }
 
-// When an action matures or was fully approved, whichever is sooner.
+// When an action matures or was fully approved, whichever is sooner, unless a pause ends later.
 spec fn due<T: Owned>(action: Action<T>) -> Moment {
-  min(action.period_ends, action.approved_at else action.period_ends)
+  unpaused = min(action.period_ends, action.approved_at else action.period_ends)
+  max(unpaused, action.pause_ends() else unpaused)
 }
 
 // The order of two actions that can both go.
@@ -222,6 +223,10 @@ spec fn has_approvers_in<T: Owned>(waiting: Map<Id, Action<T>>, id: Id) -> Bool 
 
 spec fn is_running_in<T: Owned>(waiting: Map<Id, Action<T>>, id: Id) -> Bool {
   waiting.get(id) is some(action) and action.is_running()
+}
+
+spec fn is_stalled_in<T: Owned>(waiting: Map<Id, Action<T>>, id: Id) -> Bool {
+  waiting.get(id) is some(action) and action.is_stalled()
 }
 
 spec fn affects_in<T: Owned>(waiting: Map<Id, Action<T>>, id: Id, subject: Subject) -> Bool {

@@ -73,7 +73,8 @@ pub fn Queue.restore<T: Owned + Copy>(saved: Saved<T>) -> Queue<T> fails Damaged
     if not 1 <= Int(id) <= submitted or not canceled.add(id) { fail Damaged { id } }
   }
 
-  var waiting = Map<Id, Action<T>>(), by_subject = Index<Subject>.new(), with_approvers = Set<Id>()
+  var waiting = Map<Id, Action<T>>(), by_subject = Index<Subject>.new()
+  var with_approvers = Set<Id>(), stalled_ids = Set<Id>()
   for done, action in saved.waiting {
     invariant is_listed_as(waiting, saved.waiting[..done])
     invariant every id, kept in waiting { kept.id == id and is_live(id, submitted, canceled) }
@@ -86,6 +87,7 @@ pub fn Queue.restore<T: Owned + Copy>(saved: Saved<T>) -> Queue<T> fails Damaged
     }
 
     invariant every id: Id { with_approvers.has(id) == has_approvers_in(waiting, id) }
+    invariant every id: Id { stalled_ids.has(id) == is_stalled_in(waiting, id) }
 
     id = action.id
     if waiting.has(id) or not is_live(id, submitted, canceled) { fail Damaged { id } }
@@ -95,6 +97,7 @@ pub fn Queue.restore<T: Owned + Copy>(saved: Saved<T>) -> Queue<T> fails Damaged
 
     by_subject.add_all(action.draft.subjects, id)
     if not action.approvers.is_empty() { with_approvers.add(id) }
+    if action.is_stalled() { stalled_ids.add(id) }
     waiting[id] = action
   }
 
@@ -113,7 +116,16 @@ pub fn Queue.restore<T: Owned + Copy>(saved: Saved<T>) -> Queue<T> fails Damaged
 
   if schedule.action_on_cycle() is some(id) { fail Damaged { id } }
   if not saved.adds_up() { fail Miscounted {} }
-  Queue { submitted, actions: waiting, canceled, schedule, by_subject, with_approvers, running_ids }
+  Queue {
+    submitted,
+    actions: waiting,
+    canceled,
+    schedule,
+    by_subject,
+    with_approvers,
+    running_ids,
+    stalled_ids,
+  }
 }
 
 // A save that has no count can't be checked, and passes.

@@ -18,6 +18,9 @@ data Entry {
   objectors: List<Text> = [],
   approvals: List<(Text, Moment)> = [],  // Every one for this revision, as they came.
   attempts: List<Moment> = [],           // When each began.
+  failures: List<Text> = [],
+  is_stalled: Bool = false,
+  pause_ends: Moment? = none,
 }
 
 fn Entry.matures(self) -> Moment { (@starts.max() else panic("it was submitted")) + @delay }
@@ -67,12 +70,14 @@ fn Model.upcoming(self) -> Upcoming? {
   gone = @entries.filter(entry => entry.status == :released).map(entry => entry.id)
   var first: Upcoming? = none
   for entry in @entries {
-    if entry.status != :waiting or entry.objectors != [] { continue }
+    if entry.status != :waiting or entry.objectors != [] or entry.is_stalled { continue }
     if not entry.draft.relies_on.all(other => gone.has(other)) { continue }
+    var turn = entry.due()
+    if entry.pause_ends is some(end) and end > turn { turn = end }
 
     // The entries are in the order of submission, so a tie stays with the earlier one.
-    if first is some(best) and best.at <= entry.due() { continue }
-    first = Upcoming { id: entry.id, at: entry.due() }
+    if first is some(best) and best.at <= turn { continue }
+    first = Upcoming { id: entry.id, at: turn }
   }
 
   first
@@ -111,6 +116,8 @@ type Step =
   | release
   | start
   | report_done(Id, attempt: Int)
+  | report_failed(Id, attempt: Int, reason: Text, pause: Duration?)
+  | resume(Id)
   | restart(Format)
 
 type Format = json | bytes
@@ -169,12 +176,34 @@ fn Model.apply(edit self, step: Step, now: Moment) -> List<Id> {
     }
     :start => if @release_next(now) is some(id) {
       edit entry = @entry(id)
-      entry = Entry { ..entry, status: :running, attempts: entry.attempts + [now] }
+      entry = Entry {
+        ..entry,
+        status: :running,
+        attempts: entry.attempts + [now],
+        pause_ends: none,
+      }
+
       return [id]
     }
     :report_done(id, attempt) => {
       @running_entry(id, attempt).status = :released
       return [id]
+    }
+    :report_failed(id, attempt, reason, pause) => {
+      edit entry = @running_entry(id, attempt)
+      if pause is some(length) {
+        if length < 0s { fail Refusal.negative_delay }
+        entry.pause_ends = now + length
+      } else {
+        entry.is_stalled = true
+      }
+
+      entry.status = :waiting
+      entry.failures.push(reason)
+    }
+    :resume(id) => {
+      edit entry = @waiting_entry(id)
+      entry = Entry { ..entry, is_stalled: false, pause_ends: none }
     }
     :restart(_) => {}
   }
@@ -242,6 +271,8 @@ fn apply(edit queue: Queue<Int>, model: Model, step: Step, now: Moment) -> List<
       return [id]
     }
     :report_done(id, attempt) => return checked_ids([queue.report_done(id, attempt)], model)
+    :report_failed(id, attempt, why, pause) => queue.report_failed(id, attempt, why, now, pause)
+    :resume(id) => queue.resume(id)
     :restart(format) => queue = restarted(queue, format)
   }
 
@@ -278,6 +309,10 @@ fn some_attempt(edit rng: random.Rng, model: Model) -> (Id, Int) {
   (id, latest + [0, 0, 0, 0, -1, 1][rng.below(6)])
 }
 
+fn some_pause(edit rng: random.Rng) -> Duration? {
+  if rng.below(3) == 0 { none } else { 1s * (rng.below(12) - 1) }
+}
+
 fn some_step(edit rng: random.Rng, model: Model) -> Step {
   id = some_id(edit rng, model)
   draft = Draft {
@@ -287,7 +322,7 @@ fn some_step(edit rng: random.Rng, model: Model) -> Step {
   }
 
   (reported, attempt) = some_attempt(edit rng, model)
-  match rng.below(27) {
+  match rng.below(31) {
     0..=4 => :submit(draft, 1s * (rng.below(30) - 1), some_names(edit rng))
     5..=7 => :revise(id, draft)
     8..=9 => :object(id, some_name(edit rng))
@@ -298,7 +333,9 @@ fn some_step(edit rng: random.Rng, model: Model) -> Step {
     19 => :release
     20..=23 => :start
     24 => :report_done(reported, attempt)
-    25 => :restart(:json)
+    25..=27 => :report_failed(reported, attempt, some_name(edit rng), some_pause(edit rng))
+    28 => :resume(id)
+    29 => :restart(:json)
     else => :restart(:bytes)
   }
 }
@@ -320,6 +357,8 @@ fn check_action(action: grace.Action<Int>, entry: Entry) {
   expect Set.of(action.objections.keys()) == Set.of(entry.objectors)
   expect action.attempt_count() == entry.attempts.size
   expect action.attempts?.latest_began == entry.attempts.last()
+  expect action.attempts?.latest_failure == entry.failures.last()
+  expect action.is_stalled() == entry.is_stalled and action.pause_ends() == entry.pause_ends
 }
 
 type Outcome = done(List<Id>) | refused(Refusal)
@@ -338,6 +377,7 @@ test "a queue agrees with the model after every step" (seed: u32) {
     expect model.entries.all(entry => queue.status(entry.id) == entry.status)
     expect queue.waiting() == model.ids_where(entry => entry.status == :waiting)
     expect queue.running() == model.ids_where(entry => entry.status == :running)
+    expect queue.stalled() == model.ids_where(entry => entry.is_stalled)
     expect queue.upcoming() == model.upcoming()
     for entry in model.entries {
       if queue.get(entry.id) is some(action) { check_action(action, entry) }
@@ -350,6 +390,7 @@ test "a queue agrees with the model after every step" (seed: u32) {
 
   // However they were edited, no actions are left waiting for each other.
   for id in queue.waiting() {
+    queue.resume(id)
     for name in names { _ = queue.withdraw_objection(id, name) }
   }
 

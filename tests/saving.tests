@@ -199,6 +199,22 @@ test "an action at its last revision refuses an edit, and can still go" {
   expect released(edit queue, 0s) == ["last"]
 }
 
+test "an action that has had its last attempt refuses a start, and can still be released" {
+  last = Size.largest()
+  var queue = Queue<Text>.new()
+  id = add(edit queue, "send", 0s)
+  _ = queue.start(at(0s))
+  queue.report_failed(id, 1, "busy", at(0s), 0s)
+  queue = from_json(json.encode(queue.save()).replace(`"count":1`, "\"count\":{last - 1}"))
+  expect queue.start(at(0s))?.attempt == last
+  queue.report_failed(id, last, "busy", at(0s), 0s)
+
+  queue = from_json(json.encode(queue.save()))
+  before = queue.save()
+  expect queue.start(at(0s)) fails :out_of_attempts(blamed) and blamed == id
+  expect queue.save() == before and released(edit queue, 0s) == ["send"]
+}
+
 test "any delay and time can be saved" (delay: Duration, now: Moment) {
   var queue = Queue<Text>.new()
   _ = queue.submit(Draft { payload: "send" }, delay.abs(), now)

@@ -35,11 +35,16 @@ test "it's too late to change a running action, but a draft can come to rely on 
   expect queue.approve(send, "ann", 1, at(0s)) fails :too_late_running(_)
   expect queue.preview_cancel(send) fails :too_late_running(_)
   expect queue.cancel(send) fails :too_late_running(_)
+  expect queue.resume(send) fails :too_late_running(_)
   expect queue.save() == before
 
   label = add(edit queue, "label", 0s, [send])
   expect queue.cancel(archive).map(action => action.id) == [archive]
   expect queue.waiting() == [label] and queue.upcoming() is none
+
+  queue.report_failed(send, 1, "no route", at(5s), 60s)
+  expect queue.cancel(send).map(action => action.id) == [send, label]
+  expect queue.report_done(send, 1) fails :canceled(_)
   expect queue.report_done(Id(9), 1) fails :unknown(_)
 }
 
