@@ -13,9 +13,13 @@ pub data Saved<T: Owned> {
   // How many ids are in neither list, so that a lost one can't pass for released. Earlier versions
   // didn't write this.
   released: Int? = none,
+  // How many of the listed actions have had attempts. Earlier versions wrote no attempts, so
+  // without this, a running or stalled action that had lost its own would read as never started.
+  started: Int = 0,
 }
 
-pub Saved<T: Json + Copy + Owned> is Json
+// Until a queue starts an action, its JSON is what earlier versions wrote, and can read.
+pub Saved<T: Json + Copy + Owned> is Json { omits_defaults = true }
 pub Saved<T: Bytes<For> + Copy + Owned> is Bytes
 
 // No queue could have saved this, because of what it says about this action.
@@ -25,8 +29,8 @@ pub Damaged is Shown {
   fn text(self) -> Text { "the saved queue is damaged at action {Int(@id)}" }
 }
 
-// The save's actions don't add up to the number that were submitted, as when it has lost a waiting
-// action or a canceled id. There's no telling which.
+// The save's actions don't add up to its counts, as when it has lost an action, a canceled id or an
+// action's attempts. There's no telling which.
 pub data Miscounted {}
 
 pub Miscounted is Shown {
@@ -51,7 +55,7 @@ pub fn Queue.save<T: Owned + Copy>(self) -> Saved<T> {
   prove every i, id in ids { waiting[i].id == id }
   canceled = @canceled.keys()
   released = @submitted - waiting.size - canceled.size
-  Saved { submitted: @submitted, waiting, canceled, released }
+  Saved { submitted: @submitted, waiting, canceled, released, started: count_started(waiting) }
 }
 
 // Fails if the saved actions don't fit together, as when two of them wait for each other, or if
@@ -128,9 +132,14 @@ pub fn Queue.restore<T: Owned + Copy>(saved: Saved<T>) -> Queue<T> fails Damaged
   }
 }
 
-// A save that has no count can't be checked, and passes.
+// A save that has no count of releases can't be checked against one.
 fn Saved.adds_up(self) -> Bool {
-  @released is none or @released == @submitted - @waiting.size - @canceled.size
+  (@released is none or @released == @submitted - @waiting.size - @canceled.size)
+    and @started == count_started(@waiting)
+}
+
+fn count_started<T: Owned>(listed: [Action<T>]) -> Int {
+  listed.count(action => action.attempts is not none)
 }
 
 // Whether an id has been given out, and hasn't been canceled.

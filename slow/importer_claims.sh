@@ -33,10 +33,22 @@ fn undo(edit queue: Queue<Text>, id: Id) {
   Console.print("{queue.preview_cancel(id).actions} {queue.cancel(id).size}")
 }
 
+fn work(edit queue: Queue<Text>, now: Moment) -> Id? {
+  claim if succeeds and result is some(id) { queue.status(id) == :released }
+
+  first = try queue.start(now)
+  queue.report_failed(first.id, first.attempt, "busy", now)
+  Console.print("{queue.running()} {queue.stalled()}")
+  queue.resume(first.id)
+  second = try queue.start(now)
+  queue.report_done(second.id, second.attempt).id
+}
+
 fn main() {
   var queue = restart(Queue<Text>.new()) else panic("a queue's own save is restored")
   id = hold(edit queue, Clock.now())
   undo(edit queue, id)
+  _ = work(edit queue, Clock.now())
 }
 STET
 

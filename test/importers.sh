@@ -42,6 +42,11 @@ fn use<T: Owned>(take first: T, take edited: T, take second: T) -> Queue<T> {
   Console.print("{queue.withdraw_objection(id, "bo")} {queue.upcoming()?.at == now}")
   Console.print("{queue.waiting()} {queue.affecting("inbox")} {queue.status(id) == :waiting}")
   Console.print("{queue.preview_cancel(other).actions} {queue.cancel(other).size}")
+  started = queue.start(now) else panic("it was approved")
+  queue.report_failed(started.id, started.attempt, "busy", now)
+  Console.print("{queue.running()} {queue.stalled()} {queue.get(id)?.attempt_count() == 1}")
+  queue.resume(id)
+  if queue.start(now) is some(retry) { _ = queue.report_done(retry.id, retry.attempt) }
   Console.print("{queue.release_next(now)?.id == id} {queue.release(now).size}")
   queue
 }

@@ -1,7 +1,7 @@
 // Runs large queues in the shapes that would be slow if a call looked at every action, or would
 // overflow the stack if it recursed.
 
-import grace { Draft, Id, Queue }
+import grace { Draft, Id, Queue, Started }
 
 const count = 200_000
 const start = Moment.epoch()
@@ -19,6 +19,9 @@ type Order = last_to_first | first_to_last
 
 // How the last action with approvers stops waiting.
 type Leaving = released | canceled
+
+// What holds an action back after its attempt fails.
+type Setback = paused | stalled
 
 data Wrong { run: Text, step: Text }
 
@@ -151,6 +154,58 @@ fn edit_after_approvers(leaving: Leaving) {
   for number in 1..=count { queue.revise(Id(number), draft(:chain, number), start) }
 }
 
+// All the actions run at once and fail, and are then retried one at a time. Listing the few that
+// are running or stalled may not look at the rest, nor cost more because there once were many.
+fn retry(setback: Setback) {
+  var queue = Queue<Int>.new()
+  ids = List.filled_by(count, number => queue.submit(Draft { payload: number }, 0s, start))
+  for _ in ids { _ = queue.start(start) }
+  if Queue.restore(queue.save()).running() != ids {
+    fail Wrong { run: setback.name, step: "start" }
+  }
+
+  pause: Duration? = if setback == :paused { 1s } else { none }
+  for id in ids { queue.report_failed(id, 1, "busy", start + 1s, pause) }
+  if setback == :stalled {
+    if queue.stalled() != ids { fail Wrong { run: setback.name, step: "stall" } }
+    for id in ids { queue.resume(id) }
+  }
+
+  for id in ids {
+    started = queue.start(start + 2s)
+    if started != (Started { id, attempt: 2 }) or queue.running() != [id] or queue.stalled() != [] {
+      fail Wrong { run: setback.name, step: "retry" }
+    }
+
+    _ = queue.report_done(id, 2)
+  }
+
+  if not ids.all(id => queue.status(id) == :released) {
+    fail Wrong { run: setback.name, step: "release" }
+  }
+}
+
+// One action has many dependents, subjects and links. Its attempts may not look at any of them.
+fn retry_hub() {
+  var queue = Queue<Int>.new(), subjects = List.filled_by(count, index => "subject {index}")
+  links = List.filled_by(count, number => queue.submit(Draft { payload: number }, 0s, start))
+  _ = queue.release(start)
+  id = queue.submit(Draft { payload: 0, subjects, relies_on: links }, 0s, start)
+  for number in 1..=count {
+    _ = queue.submit(Draft { payload: number, relies_on: [id] }, 0s, start)
+  }
+
+  for attempt in 1..count {
+    _ = queue.start(start)
+    queue.report_failed(id, attempt, "busy", start)
+    queue.resume(id)
+  }
+
+  _ = queue.start(start)
+  _ = queue.report_done(id, count)
+  if queue.release(start).size != count { fail Wrong { run: "retried hub", step: "release" } }
+}
+
 fn check_time(run_name: Str, began: MonotonicTime) {
   elapsed = Clock.monotonic() - began
   Console.print("{run_name}: {elapsed}")
@@ -187,4 +242,14 @@ fn main() {
     crowd(order)
     check_time(order.name, began)
   }
+
+  for setback in Setback.all {
+    began = Clock.monotonic()
+    retry(setback)
+    check_time(setback.name, began)
+  }
+
+  began = Clock.monotonic()
+  retry_hub()
+  check_time("retried hub", began)
 }

@@ -1,4 +1,6 @@
-import grace { Draft, Id, Queue }
+import bytes
+import grace { Draft, Id, Queue, Saved }
+import json
 
 // The moment that's this long after a test's start.
 pub fn at(elapsed: Duration) -> Moment { Moment.epoch() + elapsed }
@@ -11,4 +13,22 @@ pub fn add(edit queue: Queue<Text>, payload: Str, delay: Duration, relies_on: [I
 // Releases all that can go, and returns the payloads.
 pub fn released(edit queue: Queue<Text>, elapsed: Duration) -> List<Text> {
   queue.release(at(elapsed)).map(action => action.draft.payload)
+}
+
+pub type Route = direct | json | bytes
+
+pub fn carried(saved: Saved<Text>, route: Route) -> Saved<Text> {
+  match route {
+    :direct => saved
+    :json => json.decode_saved<Saved<Text>>(json.encode(saved))
+    :bytes => bytes.try_decode<Saved<Text>>(bytes.encode(saved)) else panic("it was just written")
+  }
+}
+
+pub fn without(saved: Saved<Text>, lost: [Int]) -> Saved<Text> {
+  Saved {
+    ..saved,
+    waiting: saved.waiting.filter(action => not lost.has(Int(action.id))),
+    canceled: saved.canceled.filter(id => not lost.has(Int(id))),
+  }
 }

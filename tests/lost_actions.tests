@@ -2,27 +2,9 @@
 
 import bytes
 import codec
-import grace { Id, Miscounted, Queue, Saved }
+import grace { Id, Miscounted, Queue, Saved, Started }
 import json
-import ./helpers { add, released }
-
-type Route = direct | json | bytes
-
-fn carried(saved: Saved<Text>, route: Route) -> Saved<Text> {
-  match route {
-    :direct => saved
-    :json => json.decode_saved<Saved<Text>>(json.encode(saved))
-    :bytes => bytes.try_decode<Saved<Text>>(bytes.encode(saved)) else panic("it was just written")
-  }
-}
-
-fn without(saved: Saved<Text>, lost: [Int]) -> Saved<Text> {
-  Saved {
-    ..saved,
-    waiting: saved.waiting.filter(action => not lost.has(Int(action.id))),
-    canceled: saved.canceled.filter(id => not lost.has(Int(id))),
-  }
-}
+import ./helpers { Route, add, at, carried, released, without }
 
 fn held_backup() -> Queue<Text> {
   var queue = Queue<Text>.new()
@@ -85,4 +67,23 @@ test "an earlier version's save loads, and can be checked once it has been saved
 test "an earlier version's save still reads a lost action as released" {
   earlier = without(json.decode_saved<Saved<Text>>(earlier_json), [1])
   expect Queue.restore(carried(earlier, each(Route.all))).status(Id(1)) == :released
+}
+
+// And as it was written after that, before actions could be started.
+const counted_json = earlier_json.replace(`"canceled":[3]`, `"canceled":[3],"released":1`)
+const counted_hex = earlier_hex.replace("83742572e8f6fa4103", "847425fab272e8f6fa410301")
+
+test "a save from before there were attempts loads with none, and is still checked" {
+  earlier = each(
+    json.decode_saved<Saved<Text>>(counted_json),
+    bytes.try_decode<Saved<Text>>(codec.from_hex(counted_hex) else panic("it's hex"))
+      else panic("an earlier save can't be read"),
+  )
+
+  var queue = Queue.restore(earlier)
+  check_held_backup(queue)
+  expect queue.running() == [] and queue.stalled() == []
+  expect Queue.restore(without(earlier, [1])) fails Miscounted {}
+  expect queue.withdraw_objection(Id(1), "bo")
+  expect queue.start(at(10s)) == Started { id: Id(1), attempt: 1 }
 }

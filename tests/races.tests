@@ -1,4 +1,4 @@
-import grace { Draft, Id, Queue }
+import grace { Draft, Id, Queue, Started }
 import tasks
 
 // A program's tasks share a queue through a port of its own, so that each call is one step.
@@ -60,5 +60,77 @@ test "when an undo and an objection race two timers, all is done once or nothing
     run_timer()
     expected: List<Text> = if was_undone or was_held { [] } else { ["send", "archive"] }
     expect Outbox.done == expected
+  }
+}
+
+// The work is done between these calls, so others can act while it goes on.
+port Jobs {
+  start() -> Started?
+  report(started: Started, has_worked: Bool)
+  undo() -> Bool
+}
+
+shared type JobBoard { queue: Queue<Text>, backup: Id, events: List<Text> = [] }
+
+JobBoard is Jobs {
+  fn start(edit self) -> Started? {
+    started = try (@queue.start(Clock.now()) catch refusal { panic("{refusal}") })
+    @events.push("start {Int(started.id)}.{started.attempt}")
+    started
+  }
+
+  fn report(edit self, started: Started, has_worked: Bool) {
+    Started { id, attempt } = started
+    if has_worked {
+      _ = @queue.report_done(id, attempt) catch refusal { panic("{refusal}") }
+    } else {
+      @queue.report_failed(id, attempt, "busy", Clock.now(), 2s) catch refusal {
+        panic("{refusal}")
+      }
+    }
+
+    @events.push(if has_worked { "done" } else { "failed" })
+  }
+
+  fn undo(edit self) -> Bool {
+    _ = @queue.cancel(@backup) catch _ { return false }
+    @events.push("undo")
+    true
+  }
+}
+
+// Every action's first attempt fails.
+fn run_worker() {
+  for _ in 0..4 {
+    if Jobs.start() is some(started) {
+      _ = Timer.sleep(1s)
+      Jobs.report(started, started.attempt > 1)
+    }
+
+    _ = Timer.sleep(2s)
+  }
+}
+
+test "when an undo races two workers, it works only between attempts, and none overlap" {
+  var queue = Queue<Text>.new()
+  backup = queue.submit(Draft { payload: "backup" }, 0s, Clock.now())
+  _ = queue.submit(Draft { payload: "purge", relies_on: [backup] }, 0s, Clock.now())
+  undo_after = 500ms * each(0..10)
+  with Jobs = JobBoard { queue, backup } {
+    (was_undone, _, _) = simulate(
+      () => tasks.all(() => {
+        _ = Timer.sleep(undo_after)
+        Jobs.undo()
+      }, run_worker, run_worker)
+    )
+
+    _ = Timer.sleep(24h * 365)  // As above, the clock may have been set back.
+    run_worker()
+    story = Jobs.events.join(", ")
+    if was_undone {
+      expect story == "undo" or story == "start 1.1, failed, undo"
+    } else {
+      expect story == "start 1.1, failed, start 1.2, done, start 2.1, failed, start 2.2, done"
+    }
   }
 }

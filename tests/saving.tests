@@ -25,9 +25,11 @@ const saved_hex = "83742572e8f6fa4102a209a001fa3004579e5dd85df9b28eb909bfa3e71a8
 const counted_json = saved_json.replace(`"canceled":[2]`, `"canceled":[2],"released":1`)
 const counted_hex = saved_hex.replace("83742572e8f6fa4102", "847425fab272e8f6fa410201")
 
-// Bytes also list the fields that are none, so they now have a place for attempts.
-const current_hex =
-  counted_hex.replace("a209a001", "a20aa001731b").replace("83d02caa440d4c", "e083d02caa440d4c")
+// Bytes leave no field out, so they now have a place for attempts, and a count of those.
+const current_hex = counted_hex
+  .replace("a209a001", "a20aa001731b")
+  .replace("847425fab272e8f6fa410201", "857425fab2c7db72e8f6fa41020100")
+  .replace("83d02caa440d4c", "e083d02caa440d4c")
 
 fn busy_queue() -> Queue<Text> {
   var queue = Queue<Text>.new()
