@@ -518,8 +518,8 @@ fn Queue.remove(edit self, id: Id) -> Action<T> {
   @schedule.remove(id)
   @by_subject.remove_all(action.draft.subjects, id)
   @with_approvers.swap_remove(id)
-  @running_ids.swap_remove(id)
-  @stalled_ids.swap_remove(id)
+  if action.is_running() { @running_ids.swap_remove(id) }
+  if action.is_stalled() { @stalled_ids.swap_remove(id) }
   action
 }
 

@@ -78,7 +78,7 @@ pub fn Queue.restore<T: Owned + Copy>(saved: Saved<T>) -> Queue<T> fails Damaged
   }
 
   var waiting = Map<Id, Action<T>>(), by_subject = Index<Subject>.new()
-  var with_approvers = Set<Id>(), stalled_ids = Set<Id>()
+  var with_approvers = Set<Id>(), running_ids = Set<Id>(), stalled_ids = Set<Id>()
   for done, action in saved.waiting {
     invariant is_listed_as(waiting, saved.waiting[..done])
     invariant every id, kept in waiting { kept.id == id and is_live(id, submitted, canceled) }
@@ -91,6 +91,7 @@ pub fn Queue.restore<T: Owned + Copy>(saved: Saved<T>) -> Queue<T> fails Damaged
     }
 
     invariant every id: Id { with_approvers.has(id) == has_approvers_in(waiting, id) }
+    invariant every id: Id { running_ids.has(id) == is_running_in(waiting, id) }
     invariant every id: Id { stalled_ids.has(id) == is_stalled_in(waiting, id) }
 
     id = action.id
@@ -101,11 +102,12 @@ pub fn Queue.restore<T: Owned + Copy>(saved: Saved<T>) -> Queue<T> fails Damaged
 
     by_subject.add_all(action.draft.subjects, id)
     if not action.approvers.is_empty() { with_approvers.add(id) }
+    if action.is_running() { running_ids.add(id) }
     if action.is_stalled() { stalled_ids.add(id) }
     waiting[id] = action
   }
 
-  running_ids = running_among(waiting)
+  check_unhindered(waiting, running_ids.keys())
   schedule = schedule_of(waiting)
   prove every queue: Queue<T> {
     if queue.has_all_in(saved) { schedule.is_acyclic() }
@@ -147,19 +149,14 @@ fn is_live(id: Id, submitted: Size, canceled: Set<Id>) -> Bool {
   1 <= Int(id) <= submitted and not canceled.has(id)
 }
 
-// Returns the running actions, or fails if something should have kept one from starting.
-fn running_among<T: Owned>(waiting: Map<Id, Action<T>>) -> Set<Id> fails Damaged {
-  var running = Set<Id>()
-  for id, action in waiting {
-    if not action.is_running() { continue }
+// Fails if one of these running actions has something that should have kept it from starting.
+fn check_unhindered<T: Owned>(waiting: Map<Id, Action<T>>, running: [Id]) fails Damaged {
+  for id in running {
+    action = waiting.get(id) else panic("a running action is listed")
     if not action.objections.is_empty() or action.draft.relies_on.any(other => waiting.has(other)) {
       fail Damaged { id }
     }
-
-    running.add(id)
   }
-
-  running
 }
 
 fn schedule_of<T: Owned>(waiting: Map<Id, Action<T>>) -> Schedule {
