@@ -265,3 +265,13 @@ pub spec fn Action.same_but_for_approval(self, was: Action<T>, party: Str) -> Bo
       other == party or @approvals.has(other) == was.approvals.has(other)
     }
 }
+
+pub spec fn Action.same_but_for_attempts(self, was: Action<T>) -> Bool {
+  identical(self, Action { ..was, attempts: @attempts })
+}
+
+pub spec fn Action.same_but_for_outcome(self, was: Action<T>) -> Bool {
+  @same_but_for_attempts(was)
+    and @attempt_count() == was.attempt_count()
+    and @attempts?.latest_began == was.attempts?.latest_began
+}

@@ -82,6 +82,8 @@ pub type Queue<T: Owned> {
   claim every pub method { @releases_none_held(old self) }
   claim every pub method { @edits_start_afresh(old self) }
   claim every pub method { @edits_reach_dependents(old self) }
+  claim every pub method { @starts_only_what_can_go(old self) }
+  claim every pub method except [report_done, report_failed] { @keeps_running(old self) }
 
 pub fn Queue.new() -> Queue<T> {
   claim every id: Id { result.status(id) is none }
@@ -120,10 +122,23 @@ pub fn Queue.waiting(self) -> List<Id> {
 }
 
 // Returns the actions that are running, in the order that they were submitted.
-pub fn Queue.running(self) -> List<Id> { @running_ids.keys().sorted() }
+pub fn Queue.running(self) -> List<Id> {
+  claim every id: Id { result.has(id) == (@status(id) == :running) }
+  claim actions.is_rising(result)
+
+  @running_ids.keys().sorted()
+}
 
 // Returns the waiting actions that are stalled, in the order that they were submitted.
-pub fn Queue.stalled(self) -> List<Id> { @stalled_ids.keys().sorted() }
+pub fn Queue.stalled(self) -> List<Id> {
+  claim every id: Id {
+    result.has(id) == (@get(id) is some(action) and action.is_stalled())
+  }
+
+  claim actions.is_rising(result)
+
+  @stalled_ids.keys().sorted()
+}
 
 // Returns the waiting and running actions that affect a subject, in the order of submission.
 pub fn Queue.affecting(self, subject: Str) -> List<Id> {
@@ -458,6 +473,31 @@ pub fn Queue.release(edit self, now: Moment) -> List<Action<T>> {
 // Starts an attempt at the action that `release_next` would give. Read its payload with `get`. It's
 // then running until that attempt is reported on, however long that takes.
 pub fn Queue.start(edit self, now: Moment) -> Started? fails Refusal {
+  claim if fails {
+    fails :out_of_attempts(id)
+      and (old self).upcoming()?.id == id
+      and (old self).can_go(id, now)
+      and (old self).get(id)?.attempt_count() == Size.largest()
+  } else {
+    (result is not none) == any id: Id { (old self).can_go(id, now) }
+  }
+
+  claim if succeeds and result is some(started) {
+    (old self).can_go(started.id, now)
+      and (old self).upcoming()?.id == started.id
+      and @same_except(old self, started.id)
+      and @is_running_attempt(started.id, started.attempt)
+      and (old self).get(started.id) is some(was)
+      and (old self).is_first(was, now)
+      and started.attempt == was.attempt_count() + 1
+      and @get(started.id) is some(action)
+      and action.same_but_for_attempts(was)
+      and action.attempts?.latest_began == now
+      and action.attempts?.latest_failure == was.attempts?.latest_failure
+  } else {
+    identical(self, old self)
+  }
+
   Upcoming { id, at } = try @upcoming()
   if now < at { return none }
   edit action = @actions.get(id) else panic("only a waiting action is scheduled")
@@ -469,6 +509,13 @@ pub fn Queue.start(edit self, now: Moment) -> Started? fails Refusal {
 
 // Releases a running action, which frees its dependents. Returns it as it was while it ran.
 pub fn Queue.report_done(edit self, id: Id, attempt: Int) -> Action<T> fails Refusal {
+  claim succeeds == (old self).is_running_attempt(id, attempt)
+  claim if fails :too_late(other) { (old self).status(other) == :released }
+  claim if fails { identical(self, old self) } else { @same_except(old self, id) }
+  claim if succeeds {
+    @status(id) == :released and identical(some(result), (old self).get(id))
+  }
+
   @check_running(id, attempt)
   @remove(id)
 }
@@ -483,6 +530,22 @@ pub fn Queue.report_failed(
   now: Moment,
   pause: Duration? = none,
 ) fails Refusal {
+  claim succeeds == ((old self).is_running_attempt(id, attempt) and (pause else 0s) >= 0s)
+  claim if fails :too_late(other) { (old self).status(other) == :released }
+  claim if fails { identical(self, old self) } else { @same_except(old self, id) }
+  claim if succeeds {
+    (old self).get(id) is some(was)
+      and @get(id) is some(action)
+      and @status(id) == :waiting
+      and action.same_but_for_outcome(was)
+      and action.attempts?.latest_failure == reason
+      and if pause is some(length) {
+        action.pause_ends() == now + length
+      } else {
+        action.is_stalled()
+      }
+  }
+
   @check_running(id, attempt)
   edit action = @actions[id]
   action.record_failure(reason, now, pause)
@@ -493,6 +556,19 @@ pub fn Queue.report_failed(
 
 // Removes a waiting action's stall or pause, if it has one. Anything else that holds it still does.
 pub fn Queue.resume(edit self, id: Id) fails Refusal {
+  claim succeeds == ((old self).status(id) == :waiting)
+  claim if fails :too_late(other) { (old self).status(other) == :released }
+  claim if fails { identical(self, old self) } else { @same_except(old self, id) }
+  claim if succeeds {
+    (old self).get(id) is some(was)
+      and @get(id) is some(action)
+      and @status(id) == :waiting
+      and action.same_but_for_outcome(was)
+      and action.attempts?.latest_failure == was.attempts?.latest_failure
+      and not action.is_stalled()
+      and action.pause_ends() is none
+  }
+
   @check_waiting(id)
   edit action = @actions[id]
   action.resume()
@@ -525,9 +601,9 @@ fn Queue.remove(edit self, id: Id) -> Action<T> {
 
 // Returns the actions that have approvers, and rely on this one directly or through others.
 fn Queue.dependents_with_approvers(self, id: Id) -> List<Id> {
-  proved require @actions.has(id)
+  proved require @status(id) == :waiting
   claim schedules.has_no_repeats(result)
-  claim every other in result { other != id and @actions.has(other) }
+  claim every other in result { other != id and @status(other) == :waiting }
   claim every other: Id {
     result.has(other)
       == (other != id and has_approvers_in(@actions, other) and @taken_with(id).has(other))
@@ -551,6 +627,7 @@ fn Queue.dependents_with_approvers(self, id: Id) -> List<Id> {
 // Makes the part of an edit that's to the action itself.
 fn Queue.replace_draft(edit self, id: Id, take draft: Draft<T>, prerequisites: [Id], now: Moment) {
   proved require @get(id) is some(action) and action.revision < Size.largest()
+  proved require @status(id) == :waiting
   proved require @can_rely_on(draft.relies_on) and @schedule.can_wait_for(id, prerequisites)
   proved require every other: Id {
     prerequisites.has(other) == (draft.relies_on.has(other) and @actions.has(other))

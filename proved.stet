@@ -4,7 +4,8 @@
 import json
 import ./grace { Action, Draft, Id, Queue, Saved }
 
-// Someone who has just pressed Send can undo it for the whole delay, however often releases run.
+// Someone who has just pressed Send can undo it for the whole delay, whatever is started or
+// released.
 pub fn undo_works(
   edit queue: Queue<Int>,
   draft: Draft<Int>,
@@ -20,7 +21,9 @@ pub fn undo_works(
     invariant queue.get(id) is some(action)
       and action.period_ends == now + delay
       and action.approvers.size == 0
+      and not action.is_running()
 
+    _ = queue.start(tick) catch _ {}
     _ = queue.release(tick)
   }
 
@@ -75,11 +78,17 @@ pub fn approval_is_for_one_plan(
   queue.release(now).all(action => action.id != purge)
 }
 
-// However actions were edited to rely on each other, none is stuck for good. Once nobody objects
-// and the periods are over, they all go.
+// However actions were edited to rely on each other, none is stuck for good. Once nobody objects,
+// the periods and pauses are over, and none is running or stalled, they all go.
 pub fn nothing_is_stuck(edit queue: Queue<Int>, now: Moment) -> Bool {
   proved require every id: Id {
-    if queue.get(id) is some(action) { action.objections.size == 0 and action.period_ends <= now }
+    if queue.get(id) is some(action) {
+      action.objections.size == 0
+        and action.period_ends <= now
+        and (action.pause_ends() else now) <= now
+        and not action.is_running()
+        and not action.is_stalled()
+    }
   }
 
   claim result

@@ -2,7 +2,7 @@
 
 part of grace
 
-// The rule for a release.
+// The rule for a start or a release.
 pub spec fn Queue.can_go(self, id: Id, now: Moment) -> Bool {
   @get(id) is some(action)
     and action.is_ready(now)
@@ -28,6 +28,26 @@ pub spec fn Queue.releases_none_held(self, before: Queue<T>) -> Bool {
       was.objections.size == 0
         and every other in was.draft.relies_on { @status(other) == :released }
     }
+  }
+}
+
+pub spec fn Queue.is_running_attempt(self, id: Id, attempt: Int) -> Bool {
+  @get(id) is some(action) and action.is_running() and action.attempt_count() == attempt
+}
+
+// Whether each action that has begun to run since then could go at the time when it began.
+pub spec fn Queue.starts_only_what_can_go(self, before: Queue<T>) -> Bool {
+  every id: Id {
+    if @get(id) is some(action) and action.is_running() and before.status(id) != :running {
+      action.attempts is some(made) and before.can_go(id, made.latest_began)
+    }
+  }
+}
+
+// Whether each action that was running then is just as it was.
+pub spec fn Queue.keeps_running(self, before: Queue<T>) -> Bool {
+  every id: Id {
+    if before.status(id) == :running { @same_at(before, id) }
   }
 }
 

@@ -107,6 +107,16 @@ pub fn Queue.restore<T: Owned + Copy>(saved: Saved<T>) -> Queue<T> fails Damaged
     waiting[id] = action
   }
 
+  prove every queue: Queue<T> {
+    if queue.has_all_in(saved) {
+      every _, action in waiting {
+        if action.is_running() { is_unhindered(waiting, action) }
+      }
+    }
+  } by {
+    prove every id, action in waiting { identical(queue.get(id), some(action)) }
+  }
+
   check_unhindered(waiting, running_ids.keys())
   schedule = schedule_of(waiting)
   prove every queue: Queue<T> {
@@ -151,6 +161,11 @@ fn is_live(id: Id, submitted: Size, canceled: Set<Id>) -> Bool {
 
 // Fails if one of these running actions has something that should have kept it from starting.
 fn check_unhindered<T: Owned>(waiting: Map<Id, Action<T>>, running: [Id]) fails Damaged {
+  proved require every id in running { waiting.has(id) }
+  claim succeeds == every id in running {
+    waiting.get(id) is some(action) and is_unhindered(waiting, action)
+  }
+
   for id in running {
     action = waiting.get(id) else panic("a running action is listed")
     if not action.objections.is_empty() or action.draft.relies_on.any(other => waiting.has(other)) {
