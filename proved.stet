@@ -2,7 +2,7 @@
 // person who'd be hurt, and use none of the terms in rules.stet.
 
 import json
-import ./grace { Action, Draft, Id, Queue, Saved }
+import ./grace { Action, Draft, Id, Queue, Saved, Started }
 
 // Someone who has just pressed Send can undo it for the whole delay, whatever is started or
 // released.
@@ -119,6 +119,18 @@ pub fn loss_is_noticed(queue: Queue<Int>, waiting: List<Action<Int>>, canceled: 
   false
 }
 
+// Nor does a running or stalled action read as never started. A save doesn't load if one of its
+// actions has been swapped for one that's lost its attempts.
+pub fn lost_attempts_are_noticed(queue: Queue<Int>, index: Int, bare: Action<Int>) -> Bool {
+  claim result
+
+  var saved = queue.save()
+  if saved.waiting.get(index)?.attempts is none or bare.attempts is not none { return true }
+  saved.waiting[index] = bare
+  _ = Queue.restore(saved) catch _ { return true }
+  false
+}
+
 // None of a save is lost on its way through JSON.
 pub proof fn json_loses_nothing(saved: Saved<Int>) {
   claim json.is_copy(json.try_decode<Saved<Int>>(json.encode(saved)), saved)
@@ -134,7 +146,67 @@ pub type Move =
   | cancel(Id)
   | release_next
   | release
+  | start
+  | report_done(Id, Int)
+  | report_failed(Id, Int, Duration?)
+  | resume(Id)
   | restart
+
+fn Move.is_withdrawal_by(self, party: Text) -> Bool { self is :withdraw(_, who) and who == party }
+
+fn Move.is_failure_of(self, id: Id, attempt: Int) -> Bool {
+  self is :report_failed(other, number, _) and other == id and number == attempt
+}
+
+// Makes a move, and returns whether it started this action or gave it in a release. A refusal is
+// ignored, so this only fails if a restart does.
+fn hands_out(edit queue: Queue<Int>, move: Move, now: Moment, id: Id) -> Bool {
+  claim succeeds
+  claim if succeeds and result {
+    (old queue).status(id) == :waiting
+      and (old queue).get(id) is some(was)
+      and was.objections.size == 0
+  }
+
+  claim if (old queue).status(id) is :released | :canceled {
+    queue.status(id) == (old queue).status(id)
+  }
+
+  claim every party: Text {
+    if (old queue).get(id) is some(was)
+        and was.objections.has(party)
+        and not move.is_withdrawal_by(party) {
+      queue.status(id) == :canceled
+        or (queue.get(id) is some(action) and action.objections.has(party))
+    }
+  }
+
+  claim if (old queue).get(id) is some(was)
+      and was.is_running()
+      and not move.is_failure_of(id, was.attempt_count()) {
+    queue.status(id) == :released or identical(queue.get(id), some(was))
+  }
+
+  match move {
+    :submit(draft, delay, approvers) => _ = queue.submit(draft, delay, now, approvers) catch _ {}
+    :revise(other, draft) => queue.revise(other, draft, now) catch _ {}
+    :object(other, party) => queue.object(other, party, "me too") catch _ {}
+    :approve(other, party, revision) => queue.approve(other, party, revision, now) catch _ {}
+    :withdraw(other, party) => _ = queue.withdraw_objection(other, party) catch _ {}
+    :cancel(other) => _ = queue.cancel(other) catch _ {}
+    :release_next => return queue.release_next(now)?.id == id
+    :release => return queue.release(now).any(action => action.id == id)
+    :start => return (queue.start(now) catch _ { none })?.id == id
+    :report_done(other, attempt) => _ = queue.report_done(other, attempt) catch _ {}
+    :report_failed(other, attempt, pause) => {
+      queue.report_failed(other, attempt, "busy", now, pause) catch _ {}
+    }
+    :resume(other) => queue.resume(other) catch _ {}
+    :restart => queue = Queue.restore(queue.save())
+  }
+
+  false
+}
 
 // Nothing that other people do gets an action past Ann's objection, and nor does a restart.
 pub fn objection_stands(
@@ -150,20 +222,72 @@ pub fn objection_stands(
     invariant queue.status(id) == :canceled
       or (queue.get(id) is some(action) and action.objections.has(ann))
 
-    match move {
-      :submit(draft, delay, approvers) => _ = queue.submit(draft, delay, now, approvers) catch _ {}
-      :revise(other, draft) => queue.revise(other, draft, now) catch _ {}
-      :object(other, party) => queue.object(other, party, "me too") catch _ {}
-      :approve(other, party, revision) => queue.approve(other, party, revision, now) catch _ {}
-      :withdraw(other, party) => if party != ann {
-        _ = queue.withdraw_objection(other, party) catch _ {}
-      }
-      :cancel(other) => _ = queue.cancel(other) catch _ {}
-      :release_next => if queue.release_next(now)?.id == id { return false }
-      :release => if queue.release(now).any(action => action.id == id) { return false }
-      :restart => queue = Queue.restore(queue.save()) catch _ { return false }
-    }
+    if move.is_withdrawal_by(ann) { continue }
+    was_handed_out = hands_out(edit queue, move, now, id) catch _ { return false }
+    if was_handed_out { return false }
   }
 
   queue.status(id) != :released
+}
+
+// While a worker is sending a mail, and once it has, nobody else is told to send it, and nobody is
+// told that it was undone. That lasts through anything but a report that this very attempt failed.
+pub fn sent_once_and_never_undone(
+  edit queue: Queue<Int>,
+  began: Moment,
+  moves: [(Move, Moment)],
+) -> Bool {
+  claim result
+
+  Started { id, attempt } = (queue.start(began) catch _ { none }) else return true
+  for (move, now) in moves {
+    invariant queue.status(id) == :released
+      or (queue.status(id) == :running and queue.get(id)?.attempt_count() == attempt)
+
+    if move.is_failure_of(id, attempt) { continue }
+    was_handed_out = hands_out(edit queue, move, now, id) catch _ { return false }
+    if was_handed_out { return false }
+  }
+
+  queue.status(id) != :canceled
+}
+
+// A purge doesn't go while its backup is running, however long that takes, nor once it has failed.
+pub fn purge_waits_for_backup(
+  edit queue: Queue<Int>,
+  purge: Id,
+  began: Moment,
+  pause: Duration?,
+  now: Moment,
+) -> Bool {
+  claim result
+
+  backup = (queue.start(began) catch _ { none }) else return true
+  if not (queue.get(purge) is some(action) and action.draft.relies_on.has(backup.id)) {
+    return true
+  }
+
+  _ = queue.release(now)
+  if queue.status(purge) != :waiting { return false }
+  queue.report_failed(backup.id, backup.attempt, "disk full", now, pause) catch _ {}
+  _ = queue.start(now) catch _ {}
+  queue.status(purge) == :waiting
+}
+
+// A failure never costs an action its chance. Once it's resumed, it can go as it could before.
+pub fn failure_can_be_retried(
+  edit queue: Queue<Int>,
+  began: Moment,
+  failed: Moment,
+  pause: Duration?,
+) -> Bool {
+  require (pause else 0s) >= 0s
+  claim result
+
+  Started { id, attempt } = (queue.start(began) catch _ { none }) else return true
+  queue.report_failed(id, attempt, "busy", failed, pause) catch _ { return false }
+  queue.resume(id) catch _ { return false }
+  prove queue.can_all_go([id], began)
+  _ = queue.release(began)
+  queue.status(id) == :released
 }
