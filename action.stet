@@ -91,9 +91,11 @@ pub type Action<T: Owned> {
   pub readonly approved_at: Moment?,  // When the last of the approvers agreed.
   pub readonly attempts: Attempts?,   // This is none until it's first started.
 }
-  claim @delay >= 0s, "can't have a negative delay"
-  claim every party in @approvals { @approvers.has(party) }, "can't be approved by a stranger"
-  claim (@approved_at is not none) == @is_approved(), "is approved once all its approvers agree"
+  // Give these no messages. With any, Stet can't compare this type with the version that an
+  // importer has accepted, and their build stops when they upgrade.
+  claim @delay >= 0s
+  claim every party in @approvals { @approvers.has(party) }
+  claim (@approved_at is not none) == @is_approved()
 
 pub Action<T: Json + Copy + Owned> is Json
 pub Action<T: Bytes<For> + Copy + Owned> is Bytes

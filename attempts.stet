@@ -13,9 +13,8 @@ pub type Attempts {
   pub readonly latest_failure: Text?,  // Its reason.
   pub readonly state: AttemptState,
 }
-  claim @count >= 1, "must count from 1"
-  claim (@latest_failure is none) == (@count == 1 and @state is :running),
-    "has a reason once an attempt has failed"
+  claim @count >= 1
+  claim (@latest_failure is none) == (@count == 1 and @state is :running)
 
 pub Attempts is Json, Bytes
 
