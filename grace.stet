@@ -644,6 +644,12 @@ fn Queue.replace_draft(edit self, id: Id, take draft: Draft<T>, prerequisites: [
   action.revise(draft, now)
   @schedule.set_prerequisites(id, prerequisites)
   @schedule.set_time(id, action.ready_at())
+
+  // These steps keep it quick to prove that no running action has come to be held back.
+  prove every other: Id { @actions.has(other) == (old @actions).has(other) }
+  prove every other, kept in @actions {
+    if kept.is_running() { identical((old self).get(other), some(kept)) }
+  }
 }
 
 fn Queue.void_approvals(edit self, ids: [Id]) {

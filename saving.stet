@@ -118,6 +118,14 @@ pub fn Queue.restore<T: Owned + Copy>(saved: Saved<T>) -> Queue<T> fails Damaged
   }
 
   check_unhindered(waiting, running_ids.keys())
+
+  // This step spares a long search when the queue is built.
+  prove every id, action in waiting {
+    if action.is_running() {
+      running_ids.keys().has(id) and is_unhindered(waiting, action)
+    }
+  }
+
   schedule = schedule_of(waiting)
   prove every queue: Queue<T> {
     if queue.has_all_in(saved) { schedule.is_acyclic() }
