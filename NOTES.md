@@ -1,7 +1,12 @@
 # Notes
 
 ## Open questions about the spec
-None.
+1. What should a replacing submit do while an action on one of its subjects is running? The ticket has
+   it cancel every action there, but rule 5 forbids that. Skipping that one would break rule 13, and if
+   it failed, its retry could overwrite the correction. For now it's refused as `:too_late_running`.
+2. What if its draft relies on an action that it would cancel, whether for a shared subject or as a
+   dependent? The new action could then never go (rules 3 and 7), and dropping the link would let it go
+   without what it needs. For now it's refused as `:relies_on_replaced`.
 
 ## Rules that always hold
 1. Nothing takes effect before its period is over, unless all of its approvers agreed.
@@ -22,9 +27,14 @@ None.
     that the action relies on is released.
 11. Only a report ends an attempt. Neither time nor a restart does.
 12. An action doesn't go while it's stalled, or before its pause has passed, even if it's approved.
+13. Right after a replacing submit succeeds, the new action is the only one found under its subjects.
+14. An action that was replaced never takes effect.
+15. A refused replacing submit cancels nothing and adds nothing.
 
 ## Other rules that a user would notice
 - Subjects hold nothing back. A caller who wants an order says so with `relies_on`.
+- A replacing submit gives a plain submit's refusal first. Then comes `:too_late_running`, for the
+  running action that was submitted first, and then `:relies_on_replaced`, for the first in `relies_on`.
 - Every named approver has to agree to an early release. With none named, an action can't go early.
 - The caller decides who may act, and the package takes its word for who a party is.
 - It's too late once an action is running or released, and not as soon as its period is over.
