@@ -182,17 +182,7 @@ pub fn Queue.submit(
   }
 
   prerequisites = @unreleased(draft.relies_on)
-  if @submitted == Size.largest() { fail :out_of_numbers }
-  id = Id(@submitted + 1)
-  action = Action.new(id, draft, delay, approvers, now)
-  @submitted += 1
-  proof schedules.new_action_can_wait(@schedule, id, prerequisites)
-  @schedule.set_prerequisites(id, prerequisites)
-  @schedule.set_time(id, action.ready_at())
-  @by_subject.add_all(action.draft.subjects, id)
-  if not action.approvers.is_empty() { @with_approvers.add(id) }
-  @actions[id] = action
-  id
+  @add(Action.new(@next_id(), draft, delay, approvers, now), prerequisites)
 }
 
 // Edits an action, which restarts its period and clears its approvals. Its objections stay open,
@@ -383,28 +373,7 @@ pub fn Queue.cancel(edit self, id: Id) -> List<Action<T>> fails Refusal {
     identical(self, old self)
   }
 
-  taken = @taken_with(id)
-  var canceled = List<Action<T>>()
-  for done, other in taken {
-    invariant canceled.size == done and every i, action in canceled { action.id == taken[i] }
-    invariant @has_moved(old self, canceled, :released)
-
-    canceled.push(@remove(other))
-  }
-
-  prove every i, other in taken { canceled[i].id == other and @status(other) == :released }
-  prove every a, action in @actions {
-    identical((old self).get(a), some(action)) and not taken.has(a)
-  }
-
-  prove every a, action in @actions {
-    every b in taken {
-      not waits_in(old @actions, a, b) and not action.draft.relies_on.has(b)
-    }
-  }
-
-  @canceled.extend(taken)
-  canceled
+  @cancel_all(@taken_with(id))
 }
 
 // Says which action goes next and when, if nothing changes. Set a timer by it after each change.
@@ -582,6 +551,63 @@ fn Queue.known(self, id: Id) -> read Action<T> {
   proved require @actions.has(id)
 
   @actions.get(id) else panic("the action is waiting or running")
+}
+
+fn Queue.next_id(self) -> Id fails Refusal {
+  if @submitted == Size.largest() { fail :out_of_numbers }
+  Id(@submitted + 1)
+}
+
+// Puts in a new action, which has to wait for these others.
+fn Queue.add(edit self, take action: Action<T>, prerequisites: [Id]) -> Id {
+  proved require @submitted < Size.largest() and Int(action.id) == @submitted + 1
+  proved require action.attempts is none and @can_rely_on(action.draft.relies_on)
+  proved require every other: Id {
+    prerequisites.has(other) == (action.draft.relies_on.has(other) and @actions.has(other))
+  }
+
+  claim result == (old action).id and identical(@get(result), some(old action))
+  claim @same_except(old self, result)
+
+  id = action.id
+  @submitted += 1
+  proof schedules.new_action_can_wait(@schedule, id, prerequisites)
+  @schedule.set_prerequisites(id, prerequisites)
+  @schedule.set_time(id, action.ready_at())
+  @by_subject.add_all(action.draft.subjects, id)
+  if not action.approvers.is_empty() { @with_approvers.add(id) }
+  @actions[id] = action
+  id
+}
+
+// Cancels waiting actions that no others rely on, and returns them in the same order.
+fn Queue.cancel_all(edit self, taken: [Id]) -> List<Action<T>> {
+  proved require schedules.has_no_repeats(taken) and every id in taken { @status(id) == :waiting }
+  proved require @has_dependents_of_each(taken)
+  claim result.map(action => action.id) == taken and @has_moved(old self, result, :canceled)
+  claim @submitted == old @submitted
+
+  var canceled = List<Action<T>>()
+  for done, other in taken {
+    invariant canceled.size == done and every i, action in canceled { action.id == taken[i] }
+    invariant @has_moved(old self, canceled, :released)
+
+    canceled.push(@remove(other))
+  }
+
+  prove every i, other in taken { canceled[i].id == other and @status(other) == :released }
+  prove every a, action in @actions {
+    identical((old self).get(a), some(action)) and not taken.has(a)
+  }
+
+  prove every a, action in @actions {
+    every b in taken {
+      not waits_in(old @actions, a, b) and not action.draft.relies_on.has(b)
+    }
+  }
+
+  @canceled.extend(taken)
+  canceled
 }
 
 // Takes out an action, which then counts as released.

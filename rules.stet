@@ -157,14 +157,19 @@ pub spec fn Queue.is_with_dependents(self, ids: [Id], id: Id) -> Bool {
     and ids[0] == id
     and schedules.has_no_repeats(ids)
     and (every b in ids { @actions.has(b) })
-    and (every b in ids {
-      every a: Id {
-        if waits_in(@actions, a, b) { ids.has(a) }
-      }
-    })
+    and @has_dependents_of_each(ids)
     and every j in 1..ids.size {
       any i in 0..j { waits_in(@actions, ids[j], ids[i]) }
     }
+}
+
+// Whether no action outside the list relies on one that's in it.
+pub spec fn Queue.has_dependents_of_each(self, ids: [Id]) -> Bool {
+  every b in ids {
+    every a: Id {
+      if waits_in(@actions, a, b) { ids.has(a) }
+    }
+  }
 }
 
 // Whether every action but one is as it was.

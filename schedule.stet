@@ -139,14 +139,31 @@ pub fn Schedule.with_dependents(self, id: Id) -> List<Id> {
     }
   }
 
-  claim @each_waits_for_an_earlier(result)
+  claim @each_waits_for_an_earlier(result, 1)
 
-  var found: List<Id> = [id]
+  @all_with_dependents([id])
+}
+
+// The same for several actions, in one walk, since they may have most of their dependents in
+// common.
+pub fn Schedule.all_with_dependents(self, ids: [Id]) -> List<Id> {
+  proved require has_no_repeats(ids)
+  claim begins_with(result, ids)
+  claim has_no_repeats(result)
+  claim every b in result {
+    every a: Id {
+      if @waits_for(a, b) { result.has(a) }
+    }
+  }
+
+  claim @each_waits_for_an_earlier(result, ids.size)
+
+  var found = copy ids
   var seen = Set.of(found), next = 0
   while next < found.size {
-    invariant 0 <= next <= found.size and found.size > 0 and found[0] == id
+    invariant 0 <= next <= found.size and begins_with(found, ids)
     invariant every a: Id { seen.has(a) == found.has(a) }
-    invariant has_no_repeats(found) and @each_waits_for_an_earlier(found)
+    invariant has_no_repeats(found) and @each_waits_for_an_earlier(found, ids.size)
     invariant every i in 0..next {
       every a: Id {
         if @waits_for(a, found[i]) { seen.has(a) }
@@ -158,9 +175,9 @@ pub fn Schedule.with_dependents(self, id: Id) -> List<Id> {
     current = found[next]
     dependents = @dependents.ids(current)
     for done, dependent in dependents {
-      invariant next < found.size and found[0] == id and found[next] == current
+      invariant next < found.size and begins_with(found, ids) and found[next] == current
       invariant every a: Id { seen.has(a) == found.has(a) }
-      invariant has_no_repeats(found) and @each_waits_for_an_earlier(found)
+      invariant has_no_repeats(found) and @each_waits_for_an_earlier(found, ids.size)
       invariant every i in 0..next {
         every a: Id {
           if @waits_for(a, found[i]) { seen.has(a) }
@@ -178,14 +195,18 @@ pub fn Schedule.with_dependents(self, id: Id) -> List<Id> {
   found
 }
 
+pub spec fn begins_with(ids: [Id], first: [Id]) -> Bool {
+  ids.size >= first.size and every i, id in first { ids[i] == id }
+}
+
 pub spec fn has_no_repeats(ids: [Id]) -> Bool {
   every j in 0..ids.size {
     every i in 0..j { ids[i] != ids[j] }
   }
 }
 
-pub spec fn Schedule.each_waits_for_an_earlier(self, ids: [Id]) -> Bool {
-  every j in 1..ids.size {
+pub spec fn Schedule.each_waits_for_an_earlier(self, ids: [Id], from: Size) -> Bool {
+  every j in from..ids.size {
     any i in 0..j { @waits_for(ids[j], ids[i]) }
   }
 }
