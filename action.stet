@@ -52,6 +52,7 @@ pub type Refusal =
   | too_late_running(Id)
   | canceled(Id)
   | circular(Id)
+  | relies_on_replaced(Id)  // A replacing submit would cancel an action that its draft relies on.
   | not_an_approver
   | wrong_revision(current: Size)
   | wrong_attempt(Id)
@@ -67,6 +68,7 @@ pub Refusal is Shown {
       :too_late_running(id) => "it's too late, since action {Int(id)} is running"
       :canceled(id) => "action {Int(id)} has been canceled"
       :circular(id) => "relying on action {Int(id)} would make the action wait for itself"
+      :relies_on_replaced(id) => "the new action relies on action {Int(id)}, which it would cancel"
       :not_an_approver => "that party isn't one of the action's approvers"
       :wrong_revision(current) => "the approval isn't for the action's current revision, {current}"
       :wrong_attempt(id) => "that attempt of action {Int(id)} isn't running"

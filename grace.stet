@@ -35,6 +35,12 @@ pub data Preview {
   subjects: List<Subject>,  // What those actions affect, in the same order and without repeats.
 }
 
+// What a replacing submit did.
+pub data Replacement<T: Owned> {
+  id: Id,                     // The new action's.
+  canceled: List<Action<T>>,  // As they were, in the order of submission.
+}
+
 // T is the payload, which tells the caller what to do when an action is released.
 pub type Queue<T: Owned> {
   submitted: Size,
@@ -183,6 +189,26 @@ pub fn Queue.submit(
 
   prerequisites = @unreleased(draft.relies_on)
   @add(Action.new(@next_id(), draft, delay, approvers, now), prerequisites)
+}
+
+// Cancels the actions that affect any of the draft's subjects, and all their dependents, and adds
+// the draft as `submit` would. It does both or neither.
+//
+// It's refused whenever `submit` would be, and also if one of those actions is running or the draft
+// relies on one.
+pub fn Queue.submit_replacing(
+  edit self,
+  take draft: Draft<T>,
+  delay: Duration,
+  now: Moment,
+  approvers: [Party] = [],
+) -> Replacement<T> fails Refusal {
+  prerequisites = @unreleased(draft.relies_on)
+  action = Action.new(@next_id(), draft, delay, approvers, now)
+  replaced = @replaced_under(action.draft.subjects)
+  if first_among(prerequisites, replaced) is some(other) { fail :relies_on_replaced(other) }
+  canceled = @cancel_all(replaced)
+  Replacement { id: @add(action, prerequisites), canceled }
 }
 
 // Edits an action, which restarts its period and clears its approvals. Its objections stay open,
@@ -736,6 +762,20 @@ fn Queue.taken_with(self, id: Id) -> List<Id> fails Refusal {
   if @canceled.has(id) { return [] }
   @check_waiting(id)
   @schedule.with_dependents(id)
+}
+
+// Returns the actions that affect any of these subjects and their dependents, in the order of
+// submission. Only the former can be running.
+fn Queue.replaced_under(self, subjects: [Subject]) -> List<Id> fails Refusal {
+  found = @by_subject.ids_under_any(subjects)
+  if found.first_where(id => @running_ids.has(id)) is some(id) { fail :too_late_running(id) }
+  @schedule.all_with_dependents(found).sorted()
+}
+
+// Both lists may be long, so this doesn't search one for each of the other.
+fn first_among(ids: [Id], others: [Id]) -> Id? {
+  lookup = Set.of(others)
+  ids.first_where(id => lookup.has(id))
 }
 
 // Checks that a draft may rely on these actions, and returns those that it has to wait for.

@@ -47,6 +47,13 @@ pub fn Index.ids(self, key: K) -> List<Id> {
   group.keys().sorted()
 }
 
+// The same for several keys. One that's repeated is only looked up once.
+pub fn Index.ids_under_any(self, keys: [K]) -> List<Id> {
+  var found = Set<Id>()
+  for key in Set.of(keys) { found.extend(@ids(key)) }
+  found.keys().sorted()
+}
+
 pub fn Index.add(edit self, key: K, id: Id) {
   claim every k: K, i: Id {
     @has(k, i) == ((old self).has(k, i) or (k == key and i == id))

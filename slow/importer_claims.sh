@@ -44,10 +44,17 @@ fn work(edit queue: Queue<Text>, now: Moment) -> Id? {
   queue.report_done(second.id, second.attempt).id
 }
 
+fn correct(edit queue: Queue<Text>, now: Moment) -> Id {
+  claim if succeeds { queue.affecting("outbox").has(result) }
+
+  queue.submit_replacing(Draft { payload: "Hi", subjects: ["outbox"] }, 0s, now).id
+}
+
 fn main() {
   var queue = restart(Queue<Text>.new()) else panic("a queue's own save is restored")
   id = hold(edit queue, Clock.now())
   undo(edit queue, id)
+  _ = correct(edit queue, Clock.now())
   _ = work(edit queue, Clock.now())
 }
 STET

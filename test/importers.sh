@@ -31,7 +31,7 @@ import json { Json }
 data Transfer is Json, Bytes { to: Text, amount: F64, notes: Map<Text, Text> = Map() }
 unique type Voucher { number: Int }
 
-fn use<T: Owned>(take first: T, take edited: T, take second: T) -> Queue<T> {
+fn use<T: Owned>(take first: T, take edited: T, take second: T, take last: T) -> Queue<T> {
   var queue = Queue<T>.new()
   now = Clock.now()
   id = queue.submit(Draft { payload: first, subjects: ["inbox"] }, 1h, now, ["ann"])
@@ -48,11 +48,13 @@ fn use<T: Owned>(take first: T, take edited: T, take second: T) -> Queue<T> {
   queue.resume(id)
   if queue.start(now) is some(retry) { _ = queue.report_done(retry.id, retry.attempt) }
   Console.print("{queue.release_next(now)?.id == id} {queue.release(now).size}")
+  replacement = queue.submit_replacing(Draft { payload: last, subjects: ["inbox"] }, 1h, now)
+  Console.print("{replacement.id} {replacement.canceled.size}")
   queue
 }
 
 fn use_and_restart<T: Json + Bytes<Anywhere> + Copy + Owned>(payload: T) {
-  saved = use(payload, payload, payload).save()
+  saved = use(payload, payload, payload, payload).save()
   _ = Queue.restore(json.decode_saved<Saved<T>>(json.encode(saved)))
   _ = Queue.restore(bytes.try_decode<Saved<T>>(bytes.encode(saved)) else panic("it was just saved"))
 }
@@ -61,7 +63,7 @@ fn main() {
   use_and_restart<Text>("send")
   use_and_restart<Int?>(none)
   use_and_restart(Transfer { to: "bo", amount: 1.5 })
-  _ = use(Voucher { number: 1 }, Voucher { number: 2 }, Voucher { number: 3 })
+  _ = use(Voucher { number: 1 }, Voucher { number: 2 }, Voucher { number: 3 }, Voucher { number: 4 })
 }
 STET
 
