@@ -107,6 +107,7 @@ fn Model.check_relies_on(self, draft: Draft<Int>) {
 
 type Step =
   | submit(Draft<Int>, delay: Duration, approvers: List<Text>)
+  | submit_replacing(Draft<Int>, delay: Duration, approvers: List<Text>)
   | revise(Id, Draft<Int>)
   | object(Id, Text)
   | withdraw(Id, Text)
@@ -130,6 +131,22 @@ fn Model.apply(edit self, step: Step, now: Moment) -> List<Id> {
       if delay < 0s { fail Refusal.negative_delay }
       @entries.push(Entry { id: Id(@entries.size + 1), draft, delay, approvers, starts: [now] })
       return [Id(@entries.size)]
+    }
+    :submit_replacing(draft, delay, approvers) => {
+      // This works on a copy, so that a refusal partway through changes nothing.
+      var trial = copy self
+      added = trial.apply(:submit(draft, delay, approvers), now)
+      var canceled = List<Id>()
+      for id in @ids_where(entry => entry.draft.subjects.any(name => draft.subjects.has(name))) {
+        canceled += trial.apply(:cancel(id), now)
+      }
+
+      for other in draft.relies_on {
+        if canceled.has(other) { fail Refusal.relies_on_replaced(other) }
+      }
+
+      self = trial
+      return added + canceled.sorted()
     }
     :revise(id, draft) => {
       _ = @waiting_entry(id)
@@ -245,6 +262,10 @@ fn distances(canceled: [grace.Action<Int>]) -> List<Int> {
 fn apply(edit queue: Queue<Int>, model: Model, step: Step, now: Moment) -> List<Id> {
   match step {
     :submit(draft, delay, approvers) => return [queue.submit(draft, delay, now, approvers)]
+    :submit_replacing(draft, delay, approvers) => {
+      replacement = queue.submit_replacing(draft, delay, now, approvers)
+      return [replacement.id] + checked_ids(replacement.canceled, model)
+    }
     :revise(id, draft) => queue.revise(id, draft, now)
     :object(id, party) => queue.object(id, party, "no")
     :withdraw(id, party) => if queue.withdraw_objection(id, party) { return [id] }
@@ -322,7 +343,7 @@ fn some_step(edit rng: random.Rng, model: Model) -> Step {
   }
 
   (reported, attempt) = some_attempt(edit rng, model)
-  match rng.below(31) {
+  match rng.below(33) {
     0..=4 => :submit(draft, 1s * (rng.below(30) - 1), some_names(edit rng))
     5..=7 => :revise(id, draft)
     8..=9 => :object(id, some_name(edit rng))
@@ -335,7 +356,8 @@ fn some_step(edit rng: random.Rng, model: Model) -> Step {
     24 => :report_done(reported, attempt)
     25..=27 => :report_failed(reported, attempt, some_name(edit rng), some_pause(edit rng))
     28 => :resume(id)
-    29 => :restart(:json)
+    29..=30 => :submit_replacing(draft, 1s * (rng.below(30) - 1), some_names(edit rng))
+    31 => :restart(:json)
     else => :restart(:bytes)
   }
 }

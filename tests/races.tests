@@ -68,6 +68,7 @@ port Jobs {
   start() -> Started?
   report(started: Started, has_worked: Bool)
   undo() -> Bool
+  replace_backup() -> Bool
 }
 
 shared type JobBoard { queue: Queue<Text>, backup: Id, events: List<Text> = [] }
@@ -95,6 +96,13 @@ JobBoard is Jobs {
   fn undo(edit self) -> Bool {
     _ = @queue.cancel(@backup) catch _ { return false }
     @events.push("undo")
+    true
+  }
+
+  fn replace_backup(edit self) -> Bool {
+    draft = Draft { payload: "new backup", subjects: ["disk"] }
+    replacement = @queue.submit_replacing(draft, 0s, Clock.now()) catch _ { return false }
+    @events.push("replace {replacement.canceled.map(action => Int(action.id))}")
     true
   }
 }
@@ -131,6 +139,31 @@ test "when an undo races two workers, it works only between attempts, and none o
       expect story == "undo" or story == "start 1.1, failed, undo"
     } else {
       expect story == "start 1.1, failed, start 1.2, done, start 2.1, failed, start 2.2, done"
+    }
+  }
+}
+
+test "when a replacement races two workers, the old action never runs beside it or after it" {
+  var queue = Queue<Text>.new()
+  backup = queue.submit(Draft { payload: "backup", subjects: ["disk"] }, 0s, Clock.now())
+  replace_after = 500ms * each(0..10)
+  with Jobs = JobBoard { queue, backup } {
+    (was_replaced, _, _) = simulate(
+      () => tasks.all(() => {
+        _ = Timer.sleep(replace_after)
+        Jobs.replace_backup()
+      }, run_worker, run_worker)
+    )
+
+    _ = Timer.sleep(24h * 365)  // As above, the clock may have been set back.
+    run_worker()
+    story = Jobs.events.join(", ")
+    old_run = "start 1.1, failed, start 1.2, done"
+    if was_replaced {
+      openings = ["replace [1]", "start 1.1, failed, replace [1]", "{old_run}, replace []"]
+      expect openings.any(opening => story == "{opening}, start 2.1, failed, start 2.2, done")
+    } else {
+      expect story == old_run
     }
   }
 }
