@@ -206,6 +206,39 @@ fn retry_hub() {
   if queue.release(start).size != count { fail Wrong { run: "retried hub", step: "release" } }
 }
 
+fn replaced(edit queue: Queue<Int>, subjects: [Text], links: [Id] = []) -> List<Id> {
+  replacing = Draft { payload: 0, subjects, relies_on: links }
+  queue.submit_replacing(replacing, 10s, start).canceled.map(action => action.id)
+}
+
+// Many small replacements may not look at the rest of the queue. Nor may a large one walk the same
+// dependents again for each action on its subject.
+fn replace_all(shape: Shape) {
+  var queue = Queue<Int>.new()
+  ids = List.filled_by(count, index => queue.submit(draft(shape, index + 1), 10s, start))
+  for number in 1..=count {
+    expected: List<Id> = if number == 1 { [] } else { [Id(count + number - 1)] }
+    if replaced(edit queue, ["t"]) != expected { fail Wrong { run: shape.name, step: "replace" } }
+  }
+
+  if replaced(edit queue, ["shared"]) != ids
+      or queue.waiting() != [Id(2 * count), Id(2 * count + 1)] {
+    fail Wrong { run: shape.name, step: "replace all" }
+  }
+}
+
+// One draft repeats a crowded subject, names as many others, and relies on many running actions.
+fn replace_widely() {
+  var queue = Queue<Int>.new(), subjects = List<Text>.filled(count, "shared")
+  for number in 1..=count { subjects.push("own {number}") }
+  ids = List.filled_by(count, index => queue.submit(draft(:chain, index + 1), 10s, start))
+  links = List.filled_by(count, number => queue.submit(Draft { payload: number }, 0s, start))
+  for _ in links { _ = queue.start(start) }
+  if replaced(edit queue, subjects, links) != ids or queue.running() != links {
+    fail Wrong { run: "wide draft", step: "replace" }
+  }
+}
+
 fn check_time(run_name: Str, began: MonotonicTime) {
   elapsed = Clock.monotonic() - began
   Console.print("{run_name}: {elapsed}")
@@ -249,7 +282,17 @@ fn main() {
     check_time(setback.name, began)
   }
 
+  for shape in Shape.all {
+    began = Clock.monotonic()
+    replace_all(shape)
+    check_time("replaced {shape.name}", began)
+  }
+
   began = Clock.monotonic()
   retry_hub()
   check_time("retried hub", began)
+
+  wide_began = Clock.monotonic()
+  replace_widely()
+  check_time("wide draft", wide_began)
 }
