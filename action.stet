@@ -235,6 +235,23 @@ pub spec fn Action.same_terms(self, was: Action<T>) -> Bool {
   @delay == was.delay and identical(@approvers, was.approvers)
 }
 
+pub spec fn Action.is_just_submitted(
+  self,
+  draft: Draft<T>,
+  delay: Duration,
+  now: Moment,
+  approvers: [Party],
+) -> Bool {
+  identical(@draft, draft)
+    and @delay == delay
+    and @period_ends == now + delay
+    and (every party: Party { @approvers.has(party) == approvers.has(party) })
+    and @revision == 1
+    and @approvals.size == 0
+    and @objections.size == 0
+    and @attempts is none
+}
+
 pub spec fn Action.is_edit_of(self, was: Action<T>, draft: Draft<T>, now: Moment) -> Bool {
   identical(@draft, draft)
     and @revision == was.revision + 1

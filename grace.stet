@@ -166,25 +166,14 @@ pub fn Queue.submit(
   now: Moment,
   approvers: [Party] = [],
 ) -> Id fails Refusal {
-  claim succeeds
-    == (delay >= 0s
-      and (old self).can_rely_on((old draft).relies_on)
-      and old @submitted < Size.largest())
+  claim succeeds == (old self).can_submit(old draft, delay)
   claim never fails :too_late(_)
   claim if fails { identical(self, old self) }
   claim if succeeds {
-    (old self).status(result) is none
-      and (every other: Id { (old self).status(other) is none or other < result })
+    (old self).is_new_id(result)
       and @same_except(old self, result)
       and @get(result) is some(added)
-      and identical(added.draft, old draft)
-      and added.delay == delay
-      and added.period_ends == now + delay
-      and (every party: Party { added.approvers.has(party) == approvers.has(party) })
-      and added.revision == 1
-      and added.approvals.size == 0
-      and added.objections.size == 0
-      and added.attempts is none
+      and added.is_just_submitted(old draft, delay, now, approvers)
   }
 
   prerequisites = @unreleased(draft.relies_on)
@@ -203,6 +192,38 @@ pub fn Queue.submit_replacing(
   now: Moment,
   approvers: [Party] = [],
 ) -> Replacement<T> fails Refusal {
+  spec subjects = (old draft).subjects
+
+  claim terminates
+  claim if not (old self).can_submit(old draft, delay) {
+    fails
+  } else if (old self).runs_under(subjects) {
+    fails :too_late_running(_)
+  } else if any other in (old draft).relies_on { (old self).replaced_under(subjects).has(other) } {
+    fails :relies_on_replaced(_)
+  } else {
+    succeeds
+  }
+
+  claim never fails :too_late(_)
+  claim if fails { identical(self, old self) }
+  claim if succeeds {
+    (old self).is_new_id(result.id)
+      and @get(result.id) is some(added)
+      and added.is_just_submitted(old draft, delay, now, approvers)
+  }
+
+  claim if succeeds {
+    (old self).is_all_under(result.canceled.map(action => action.id), subjects)
+      and @has_replaced(old self, result.canceled, result.id)
+  }
+
+  claim if succeeds {
+    every id: Id {
+      if @affects_any(id, subjects) { id == result.id }
+    }
+  }
+
   prerequisites = @unreleased(draft.relies_on)
   action = Action.new(@next_id(), draft, delay, approvers, now)
   replaced = @replaced_under(action.draft.subjects)
@@ -767,6 +788,12 @@ fn Queue.taken_with(self, id: Id) -> List<Id> fails Refusal {
 // Returns the actions that affect any of these subjects and their dependents, in the order of
 // submission. Only the former can be running.
 fn Queue.replaced_under(self, subjects: [Subject]) -> List<Id> fails Refusal {
+  claim if @runs_under(subjects) {
+    fails :too_late_running(_)
+  } else {
+    succeeds and @is_all_under(result, subjects)
+  }
+
   found = @by_subject.ids_under_any(subjects)
   if found.first_where(id => @running_ids.has(id)) is some(id) { fail :too_late_running(id) }
   @schedule.all_with_dependents(found).sorted()
@@ -774,6 +801,8 @@ fn Queue.replaced_under(self, subjects: [Subject]) -> List<Id> fails Refusal {
 
 // Both lists may be long, so this doesn't search one for each of the other.
 fn first_among(ids: [Id], others: [Id]) -> Id? {
+  claim (result is none) == every id in ids { not others.has(id) }
+
   lookup = Set.of(others)
   ids.first_where(id => lookup.has(id))
 }

@@ -49,8 +49,22 @@ pub fn Index.ids(self, key: K) -> List<Id> {
 
 // The same for several keys. One that's repeated is only looked up once.
 pub fn Index.ids_under_any(self, keys: [K]) -> List<Id> {
+  claim every id: Id {
+    result.has(id) == any key in keys { @has(key, id) }
+  }
+
+  claim is_rising(result)
+
   var found = Set<Id>()
-  for key in Set.of(keys) { found.extend(@ids(key)) }
+  unique_keys = Set.of(keys).into_list()
+  for done, key in unique_keys {
+    invariant every id: Id {
+      found.has(id) == any earlier in unique_keys[..done] { @has(earlier, id) }
+    }
+
+    found.extend(@ids(key))
+  }
+
   found.keys().sorted()
 }
 

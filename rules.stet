@@ -144,6 +144,15 @@ pub spec fn Queue.can_rely_on(self, ids: [Id]) -> Bool {
   every id in ids { @status(id) is :waiting | :running | :released }
 }
 
+pub spec fn Queue.can_submit(self, draft: Draft<T>, delay: Duration) -> Bool {
+  delay >= 0s and @can_rely_on(draft.relies_on) and @submitted < Size.largest()
+}
+
+// Whether an id comes after all that have been given out.
+pub spec fn Queue.is_new_id(self, id: Id) -> Bool {
+  @status(id) is none and every other: Id { @status(other) is none or other < id }
+}
+
 pub spec fn Queue.have_revisions_left(self, ids: [Id]) -> Bool {
   every id in ids {
     @get(id) is some(action) and action.revision < Size.largest()
@@ -172,6 +181,29 @@ pub spec fn Queue.has_dependents_of_each(self, ids: [Id]) -> Bool {
   }
 }
 
+pub spec fn Queue.affects_any(self, id: Id, subjects: [Subject]) -> Bool {
+  any subject in subjects { affects_in(@actions, id, subject) }
+}
+
+pub spec fn Queue.runs_under(self, subjects: [Subject]) -> Bool {
+  any id: Id { @status(id) == :running and @affects_any(id, subjects) }
+}
+
+// Whether the list has the actions that affect any of these subjects and all that rely on them, in
+// the order of submission, and all of them are waiting. The last part rules out anything else,
+// since actions never wait for each other.
+pub spec fn Queue.is_all_under(self, ids: [Id], subjects: [Subject]) -> Bool {
+  actions.is_rising(ids)
+    and (every id in ids { @status(id) == :waiting })
+    and (every id: Id {
+      if @affects_any(id, subjects) { ids.has(id) }
+    })
+    and @has_dependents_of_each(ids)
+    and every a in ids {
+      @affects_any(a, subjects) or any b in ids { waits_in(@actions, a, b) }
+    }
+}
+
 // Whether every action but one is as it was.
 pub spec fn Queue.same_except(self, before: Queue<T>, id: Id) -> Bool {
   every other: Id { other == id or @same_at(before, other) }
@@ -184,6 +216,17 @@ pub spec fn Queue.has_moved(self, before: Queue<T>, moved: [Action<T>], status: 
   })
     and every id: Id {
       @same_at(before, id) or any action in moved { action.id == id }
+    }
+}
+
+// Whether these actions were waiting and are now canceled, and all the rest are as they were, apart
+// from the one that was added.
+pub spec fn Queue.has_replaced(self, before: Queue<T>, canceled: [Action<T>], added: Id) -> Bool {
+  (every action in canceled {
+    identical(before.get(action.id), some(action)) and @status(action.id) == :canceled
+  })
+    and every id: Id {
+      id == added or @same_at(before, id) or is_among(id, canceled)
     }
 }
 

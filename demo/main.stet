@@ -8,7 +8,14 @@ import grace { Draft, Queue, Saved }
 import json { Json }
 
 // What to do is stored as data, and carried out when it's released.
-type Task = send(Text) | archive_thread | back_up | empty_trash | turn_off_two_factor
+type Task =
+  | send(Text)
+  | archive_thread
+  | back_up
+  | empty_trash
+  | turn_off_two_factor
+  | set_timeout(Int)
+
 Task is Json
 
 fn describe(task: Task) -> Text {
@@ -18,6 +25,7 @@ fn describe(task: Task) -> Text {
     :back_up => "back up the mailbox"
     :empty_trash => "empty the trash"
     :turn_off_two_factor => "turn off two-factor sign-in"
+    :set_timeout(seconds) => "set the timeout to {seconds}"
   }
 }
 
@@ -78,10 +86,23 @@ fn change_a_setting(edit queue: Queue<Task>, now: Moment) {
   carry_out(edit queue, now + 5m)
 }
 
+fn correct_a_setting(edit queue: Queue<Task>, now: Moment) {
+  Console.print("She sets a timeout, and corrects it with a change that has a shorter delay.")
+  draft = Draft<Task> { payload: :set_timeout(60), subjects: ["timeout"] }
+  _ = queue.submit(draft, 100s, now)
+  correction = queue.submit_replacing(Draft { ..draft, payload: :set_timeout(30) }, 10s, now + 5s)
+  for action in correction.canceled {
+    Console.print("  Replaced: {describe(action.draft.payload)}")
+  }
+
+  carry_out(edit queue, now + 100s)
+}
+
 fn main() {
   var queue = Queue<Task>.new()
   start = Moment.epoch()
   undo_a_send(edit queue, start)
   empty_the_trash(edit queue, start + 1h)
   change_a_setting(edit queue, start + 4h)
+  correct_a_setting(edit queue, start + 5h)
 }

@@ -17,6 +17,9 @@ const story = """
     Refused: the approval isn't for the action's current revision, 2
   They both read the new version, and approve it.
     Done: turn off two-factor sign-in
+  She sets a timeout, and corrects it with a change that has a shorter delay.
+    Replaced: set the timeout to 60
+    Done: set the timeout to 30
   """
 
 test "the demo tells its story" {
