@@ -139,6 +139,7 @@ pub proof fn json_loses_nothing(saved: Saved<Int>) {
 
 pub type Move =
   | submit(Draft<Int>, Duration, List<Text>)
+  | submit_replacing(Draft<Int>, Duration, List<Text>)
   | revise(Id, Draft<Int>)
   | object(Id, Text)
   | approve(Id, Text, Int)
@@ -189,6 +190,9 @@ fn hands_out(edit queue: Queue<Int>, move: Move, now: Moment, id: Id) -> Bool {
 
   match move {
     :submit(draft, delay, approvers) => _ = queue.submit(draft, delay, now, approvers) catch _ {}
+    :submit_replacing(draft, delay, approvers) => {
+      _ = queue.submit_replacing(draft, delay, now, approvers) catch _ {}
+    }
     :revise(other, draft) => queue.revise(other, draft, now) catch _ {}
     :object(other, party) => queue.object(other, party, "me too") catch _ {}
     :approve(other, party, revision) => queue.approve(other, party, revision, now) catch _ {}
@@ -290,4 +294,50 @@ pub fn failure_can_be_retried(
   prove queue.can_all_go([id], began)
   _ = queue.release(began)
   queue.status(id) == :released
+}
+
+// Once someone is told that their correction is in, no older change to that setting can overwrite
+// it, whatever anyone does next. That includes one that a worker had already begun.
+pub fn stale_change_never_lands(
+  edit queue: Queue<Int>,
+  stale: Id,
+  setting: Text,
+  correction: Draft<Int>,
+  delay: Duration,
+  corrected: Moment,
+  moves: [(Move, Moment)],
+) -> Bool {
+  claim result
+
+  if not (queue.affecting(setting).has(stale) and correction.subjects.has(setting)) { return true }
+  _ = queue.submit_replacing(correction, delay, corrected) catch _ { return true }
+  for (move, now) in moves {
+    invariant queue.status(stale) == :canceled
+
+    was_handed_out = hands_out(edit queue, move, now, stale) catch _ { return false }
+    if was_handed_out { return false }
+  }
+
+  queue.status(stale) == :canceled
+}
+
+// A draft that a plain submit refuses can't get in by replacing, and its sender is told the same.
+pub fn replacing_is_no_way_around(
+  edit queue: Queue<Int>,
+  draft: Draft<Int>,
+  delay: Duration,
+  now: Moment,
+  approvers: [Text],
+) -> Bool {
+  claim result
+
+  _ = queue.submit(draft, delay, now, approvers) catch plain {
+    _ = queue.submit_replacing(draft, delay, now, approvers) catch replacing {
+      return replacing == plain
+    }
+
+    return false
+  }
+
+  true
 }
