@@ -145,8 +145,8 @@ pub fn Schedule.with_dependents(self, id: Id) -> List<Id> {
 }
 
 // The same for several actions, in one walk, since they may have most of their dependents in
-// common.
-pub fn Schedule.all_with_dependents(self, ids: [Id]) -> List<Id> {
+// common. If it were `pub`, its `proved require` would have every importer prove our claims again.
+internal fn Schedule.all_with_dependents(self, ids: [Id]) -> List<Id> {
   proved require has_no_repeats(ids)
   claim begins_with(result, ids)
   claim has_no_repeats(result)

@@ -68,6 +68,7 @@ fn main() {
 STET
 
 check_makes_every_call every_call
+check_proves_no_claims every_call
 
 # A claim of the importer's own has its release prove the package's claims again, for its payload.
 release claims <<'STET'

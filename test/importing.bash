@@ -12,7 +12,7 @@ release() (
   cat > src/main.stet
   stet add "$package" local/grace > /dev/null
   stet accept > /dev/null
-  stet release
+  stet release 2>&1 | tee "$work/$1.log"
   out/main
 )
 
@@ -21,4 +21,14 @@ check_makes_every_call() {
   for call in $(sed -n 's/^pub fn Queue\.\([a-z_]*\).*/\1/p' ./*.stet); do
     grep -q "\.$call(" "$work/$1/src/main.stet" || { echo "$1 doesn't call $call"; exit 1; }
   done
+}
+
+# Fails if that program's release proved any claims, which makes it several times slower. One that
+# has none of its own only does if a guard of ours rests on them, or if a `pub fn` of ours has a
+# `proved require`.
+check_proves_no_claims() {
+  if grep '^Proved ' "$work/$1.log"; then
+    echo "$1 had to prove the package's claims"
+    exit 1
+  fi
 }
