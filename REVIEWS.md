@@ -49,3 +49,49 @@ The owner has already accepted these, and they behave as described: a cancellati
 that was added after its preview, an edit can't mend a period that a wrong clock set, and edits
 look at all their dependents while any action has approvers. For the last, 1,000 edits at the head of a
 chain of 200,000 go from 0.4 ms to 11 s once one unrelated action has an approver.
+
+## 2027-01-07, a second review, at 900c661
+**I found no bug.** The gaps below are new, and are for the owner to decide. Those above still stand.
+
+I read the code, and tried what the first review didn't, from programs that import the package:
+- A server that keeps its queue in Stet's store. Eight callers raced starts, cancellations and
+  replacements over 300 actions, and it was then killed and restarted. Each was started or canceled once.
+- 120,000 random steps in native code, JavaScript and WebAssembly, with ids past 2^53 and names such as
+  `__proto__`. All three gave the same answers and the same saves.
+- Each of the 15,040 one-bit changes to a busy save, in JSON and in bytes. None led to a panic. Also a save
+  inside a save, and 200,000 random times and delays, each released at the right microsecond after a restart.
+- Upgrading importers from five earlier versions, and loading what those had saved.
+- Releasing importers that have claims, with seven more kinds of payload, and with one call at a time.
+  Check refuses an importer that changes an action's fields or calls its internal methods.
+- README.md's worker loop, with a bad job among good ones, a failing save and a large batch.
+- The speed of calls on an action with a 10 MB payload and reasons, on a queue that once had 500,000
+  actions, with a link repeated 1,000,000 times, and with 400,000 ties. None took much over a second.
+
+### More gaps
+9. **README.md's worker loop strands an action each time a save fails.** Copy `run_due`, with a `store`
+   that calls `io.save`. Submit three actions that are due, and call it three times while the folder is
+   missing. Each call fails, and leaves one more action running whose work never began. Once saves work
+   again, those three aren't carried out, even after a restart, and it's too late to cancel or replace them.
+   They do go after a `report_failed`. The text below the loop says to make that report, but the loop
+   doesn't, and callers will copy the loop.
+10. **An edit drops the links and subjects that its draft leaves out.** Bo objects to a backup, and a purge
+    with no delay relies on it. After `revise(purge, Draft { payload: "purge old" }, now)`, the purge is
+    released at once, without the backup. It's no longer found under its subject either. An edit replaces
+    the whole draft by design, but README.md doesn't say so, and both lists default to empty.
+11. **A repeated withdrawal removes a newer objection.** Bo objects to "pay 10", and withdraws. It's edited
+    to "pay 10000", and he objects again. If his first withdrawal now arrives again, as a retried request
+    can, it succeeds, and the payment goes when its period ends. An approval names its revision and a
+    report names its attempt, but a withdrawal names only the party.
+12. **One wrong digit in a save can make a waiting action read as released.** Action 1 is released, 2 is a
+    backup that's an hour away, and 3 is a purge that relies on it. Change `"id":2` to `"id":1`. The counts
+    still add up, so the save loads, and the purge goes. Of the one-bit changes above, 45 loaded and let an
+    action go too soon, in JSON and bytes alike. This widens gap 2 from lost values to changed ones.
+13. **The worker loop's cost grows with the square of a batch.** It saves the whole queue twice for each
+    action, as README.md advises. Emptying a trash of 1,000 messages, with an action for each, makes 200 MB
+    of JSON. For 10,000 it's 20 GB, and takes 15 s before any is written. README.md only says that `save`
+    looks at every action, and doesn't mention starting several actions for each save.
+14. **An importer of the first version has to call its saves lost in order to upgrade.** At 36716aa, use
+    `json.decode_saved` and bytes, and run `stet accept`. After the upgrade, check fails with four `old-bytes`
+    errors. For two, the only ways out that it offers an importer are `Saved:lost` and deleting saved/. The
+    old saves do load after `Saved:lost`. An importer that used plain `json.decode`, as that version's
+    README.md said to, upgrades cleanly, and so do those of the four later versions.
