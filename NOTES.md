@@ -1,12 +1,7 @@
 # Notes
 
 ## Open questions about the spec
-1. What should a replacing submit do while an action on one of its subjects is running? The ticket has
-   it cancel every action there, but rule 5 forbids that. Skipping that one would break rule 13, and if
-   it failed, its retry could overwrite the correction. For now it's refused as `:too_late_running`.
-2. What if its draft relies on an action that it would cancel, whether for a shared subject or as a
-   dependent? The new action could then never go (rules 3 and 7), and dropping the link would let it go
-   without what it needs. For now it's refused as `:relies_on_replaced`.
+None.
 
 ## Rules that always hold
 1. Nothing takes effect before its period is over, unless all of its approvers agreed.
@@ -20,8 +15,9 @@
    again, by a start or a release, only after its latest attempt was reported as failed.
 7. Nothing is lost: an action that has matured, and that nothing holds back, is released. Actions
    never wait for each other.
-8. A queue's own save can always be restored, and has every action as it was. One that has a count
-   of releases, and has only lost actions, canceled ids or an action's attempts, never can.
+8. A queue's own save can always be restored, so long as its payloads read back, and has every action
+   as it was. One that has a count of releases, and has only lost actions, canceled ids or an action's
+   attempts, never can.
 9. An edit never changes another action's period, draft or objections.
 10. No attempt starts under an objection, before the period is over or waived, or before everything
     that the action relies on is released.
@@ -30,6 +26,9 @@
 13. Right after a replacing submit succeeds, the new action is the only one found under its subjects.
 14. An action that was replaced never takes effect.
 15. A refused replacing submit cancels nothing and adds nothing.
+16. A replacing submit is refused while an action on one of its subjects is running.
+17. A replacing submit is refused if its draft relies on an action that it would cancel, whether for a
+    shared subject or as a dependent.
 
 ## Other rules that a user would notice
 - Subjects hold nothing back. A caller who wants an order says so with `relies_on`.
