@@ -88,6 +88,7 @@ pub type Queue<T: Owned> {
   claim every pub method { @releases_none_held(old self) }
   claim every pub method { @edits_start_afresh(old self) }
   claim every pub method { @edits_reach_dependents(old self) }
+  claim every pub method { @drops_nothing(old self) }
   claim every pub method { @starts_only_what_can_go(old self) }
   claim every pub method except [report_done, report_failed] { @keeps_running(old self) }
 

@@ -78,6 +78,27 @@ pub fn approval_is_for_one_plan(
   queue.release(now).all(action => action.id != purge)
 }
 
+// Someone who rewords a purge doesn't send it ahead of its backup, or hide it from those who look
+// under its disk, whatever they leave out of the draft.
+pub fn edit_cannot_cut_loose(
+  edit queue: Queue<Int>,
+  purge: Id,
+  backup: Id,
+  disk: Text,
+  draft: Draft<Int>,
+  now: Moment,
+) -> Bool {
+  claim result
+
+  seen = copy queue.get(purge) else return true
+  queue.revise(purge, draft, now) catch _ {}
+  if seen.draft.subjects.has(disk) and not queue.affecting(disk).has(purge) { return false }
+  _ = queue.release(now + seen.delay)
+  not seen.draft.relies_on.has(backup)
+    or queue.status(backup) == :released
+    or queue.status(purge) != :released
+}
+
 // However actions were edited to rely on each other, none is stuck for good. Once nobody objects,
 // the periods and pauses are over, and none is running or stalled, they all go.
 pub fn nothing_is_stuck(edit queue: Queue<Int>, now: Moment) -> Bool {

@@ -64,6 +64,24 @@ pub spec fn Queue.edits_start_afresh(self, before: Queue<T>) -> Bool {
   }
 }
 
+// Whether each action that's still here has all the subjects that it had then, and all its links to
+// actions that weren't released.
+pub spec fn Queue.drops_nothing(self, before: Queue<T>) -> Bool {
+  every id: Id {
+    if before.get(id) is some(was) and @get(id) is some(action) {
+      before.keeps_links(was.draft, action.draft) and keeps_subjects(was.draft, action.draft)
+    }
+  }
+}
+
+pub spec fn Queue.keeps_links(self, was: Draft<T>, draft: Draft<T>) -> Bool {
+  every other in was.relies_on { draft.relies_on.has(other) or @status(other) == :released }
+}
+
+pub spec fn keeps_subjects<T: Owned>(was: Draft<T>, draft: Draft<T>) -> Bool {
+  every subject in was.subjects { draft.subjects.has(subject) }
+}
+
 // Whether these actions are waiting or running, and each relies on the one before it.
 pub spec fn Queue.is_chain(self, ids: [Id]) -> Bool {
   ids.size > 0
