@@ -29,6 +29,7 @@ None.
 16. A replacing submit is refused while an action on one of its subjects is running.
 17. A replacing submit is refused if its draft relies on an action that it would cancel, whether for a
     shared subject or as a dependent.
+18. An unmarked edit never loses a subject, or a link to an unreleased action.
 
 ## Other rules that a user would notice
 - Subjects hold nothing back. A caller who wants an order says so with `relies_on`.
@@ -38,6 +39,7 @@ None.
 - The caller decides who may act, and the package takes its word for who a party is.
 - It's too late once an action is running or released, and not as soon as its period is over.
 - An edit can't change the delay or the approvers.
+- An edit that only reorders its links or subjects, or leaves out a repeat, drops nothing.
 - A cancellation takes the dependents that there are when it's called, whatever an earlier preview said.
 - Canceled ids are kept for good, so every save grows by an id for each one.
 - An edit that adds a link in the middle of a very long chain, or is refused as `:circular`, may be

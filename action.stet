@@ -52,6 +52,8 @@ pub type Refusal =
   | too_late_running(Id)
   | canceled(Id)
   | circular(Id)
+  | drops_link(Id)  // An edit leaves out one of the action's links, and wasn't marked as meant to.
+  | drops_subject(Subject)  // Or one of its subjects.
   | relies_on_replaced(Id)  // A replacing submit would cancel an action that its draft relies on.
   | not_an_approver
   | wrong_revision(current: Size)
@@ -68,6 +70,8 @@ pub Refusal is Shown {
       :too_late_running(id) => "it's too late, since action {Int(id)} is running"
       :canceled(id) => "action {Int(id)} has been canceled"
       :circular(id) => "relying on action {Int(id)} would make the action wait for itself"
+      :drops_link(id) => "the edit would drop the link to action {Int(id)}"
+      :drops_subject(subject) => "the edit would drop the subject \"{subject}\""
       :relies_on_replaced(id) => "the new action relies on action {Int(id)}, which it would cancel"
       :not_an_approver => "that party isn't one of the action's approvers"
       :wrong_revision(current) => "the approval isn't for the action's current revision, {current}"

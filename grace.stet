@@ -88,8 +88,8 @@ pub type Queue<T: Owned> {
   claim every pub method { @releases_none_held(old self) }
   claim every pub method { @edits_start_afresh(old self) }
   claim every pub method { @edits_reach_dependents(old self) }
-  claim every pub method { @drops_nothing(old self) }
   claim every pub method { @starts_only_what_can_go(old self) }
+  claim every pub method except [revise] { @drops_nothing(old self) }
   claim every pub method except [report_done, report_failed] { @keeps_running(old self) }
 
 pub fn Queue.new() -> Queue<T> {
@@ -238,14 +238,25 @@ pub fn Queue.submit_replacing(
 //
 // The actions that rely on it, directly or through others, were approved as part of the old plan.
 // So each that has approvers loses its approvals too, and goes up a revision.
-pub fn Queue.revise(edit self, id: Id, take draft: Draft<T>, now: Moment) fails Refusal {
+//
+// The draft takes the place of the whole of the old one. Unless `may_drop` is true, it's refused if
+// it leaves out a subject, or a link to an action that's waiting or running.
+pub fn Queue.revise(edit self, id: Id, take draft: Draft<T>, now: Moment, may_drop: Bool = false)
+    fails Refusal {
   claim terminates
   claim if (old self).get(id) is some(was)
       and not was.is_running()
       and (old self).can_rely_on((old draft).relies_on) {
     if was.revision < Size.largest()
         and (old self).have_revisions_left((old self).dependents_with_approvers(id)) {
-      succeeds or fails :circular(_)
+      fails :circular(_)
+        or if not (may_drop or (old self).keeps_links(was.draft, old draft)) {
+          fails :drops_link(_)
+        } else if not (may_drop or keeps_subjects(was.draft, old draft)) {
+          fails :drops_subject(_)
+        } else {
+          succeeds
+        }
     } else {
       fails :out_of_numbers
     }
@@ -253,6 +264,7 @@ pub fn Queue.revise(edit self, id: Id, take draft: Draft<T>, now: Moment) fails 
     fails
   }
 
+  claim may_drop or @drops_nothing(old self)
   claim if fails :circular(other) {
     (old draft).relies_on.has(other) and (old self).taken_with(id).has(other)
   }
@@ -285,6 +297,7 @@ pub fn Queue.revise(edit self, id: Id, take draft: Draft<T>, now: Moment) fails 
   if @known(id).revision == Size.largest() { fail :out_of_numbers }
   if dependents.any(other => @known(other).revision == Size.largest()) { fail :out_of_numbers }
   if @schedule.first_circular(id, prerequisites) is some(other) { fail :circular(other) }
+  if not may_drop { @check_keeps(@known(id).draft, draft) }
   @replace_draft(id, draft, prerequisites, now)
   @void_approvals(dependents)
 
@@ -696,6 +709,29 @@ fn Queue.dependents_with_approvers(self, id: Id) -> List<Id> {
   reached = @schedule.with_dependents(id)
   proof has_every_chain(self, reached, id)
   reached.filter(other => other != id and @with_approvers.has(other))
+}
+
+// Fails with the first link or subject that an edit would drop. A link to a released action holds
+// nothing back, so it can go.
+fn Queue.check_keeps(self, was: Draft<T>, draft: Draft<T>) fails Refusal {
+  proved require @can_rely_on(was.relies_on)
+  claim if not @keeps_links(was, draft) {
+    fails :drops_link(_)
+  } else if not keeps_subjects(was, draft) {
+    fails :drops_subject(_)
+  } else {
+    succeeds
+  }
+
+  links = Set.of(draft.relies_on)
+  if was.relies_on.first_where(id => @actions.has(id) and not links.has(id)) is some(id) {
+    fail :drops_link(id)
+  }
+
+  subjects = Set.of(draft.subjects)
+  if was.subjects.first_where(subject => not subjects.has(subject)) is some(subject) {
+    fail :drops_subject(subject)
+  }
 }
 
 // Makes the part of an edit that's to the action itself.

@@ -37,6 +37,7 @@ pub fn edit_cannot_sneak_out(
   edit queue: Queue<Int>,
   id: Id,
   draft: Draft<Int>,
+  may_drop: Bool,
   party: Text,
   edited: Moment,
   now: Moment,
@@ -45,7 +46,7 @@ pub fn edit_cannot_sneak_out(
 
   seen = copy queue.get(id) else return true
   if now >= edited + seen.delay { return true }
-  queue.revise(id, draft, edited) catch _ { return true }
+  queue.revise(id, draft, edited, may_drop) catch _ { return true }
   queue.approve(id, party, seen.revision, edited) catch _ {}
   queue.release(now).all(action => action.id != id)
 }
@@ -56,6 +57,7 @@ pub fn approval_is_for_one_plan(
   edit queue: Queue<Int>,
   chain: List<Id>,
   draft: Draft<Int>,
+  may_drop: Bool,
   party: Text,
   edited: Moment,
   now: Moment,
@@ -70,7 +72,7 @@ pub fn approval_is_for_one_plan(
   purge = chain[chain.size - 1]
   seen = copy queue.get(purge) else return false
   if now >= seen.period_ends { return true }
-  queue.revise(backup, draft, edited) catch _ { return true }
+  queue.revise(backup, draft, edited, may_drop) catch _ { return true }
   prove (old queue).is_chain(chain) and chain.has(purge)
   prove queue.has_no_approval_from(old queue, purge)
   queue.approve(purge, party, seen.revision, edited) catch _ {}
@@ -161,7 +163,7 @@ pub proof fn json_loses_nothing(saved: Saved<Int>) {
 pub type Move =
   | submit(Draft<Int>, Duration, List<Text>)
   | submit_replacing(Draft<Int>, Duration, List<Text>)
-  | revise(Id, Draft<Int>)
+  | revise(Id, Draft<Int>, may_drop: Bool)
   | object(Id, Text)
   | approve(Id, Text, Int)
   | withdraw(Id, Text)
@@ -214,7 +216,7 @@ fn hands_out(edit queue: Queue<Int>, move: Move, now: Moment, id: Id) -> Bool {
     :submit_replacing(draft, delay, approvers) => {
       _ = queue.submit_replacing(draft, delay, now, approvers) catch _ {}
     }
-    :revise(other, draft) => queue.revise(other, draft, now) catch _ {}
+    :revise(other, draft, may_drop) => queue.revise(other, draft, now, may_drop) catch _ {}
     :object(other, party) => queue.object(other, party, "me too") catch _ {}
     :approve(other, party, revision) => queue.approve(other, party, revision, now) catch _ {}
     :withdraw(other, party) => _ = queue.withdraw_objection(other, party) catch _ {}

@@ -17,7 +17,7 @@ fn hold(edit queue: Queue<Text>, now: Moment) -> Id {
   claim if succeeds { queue.status(result) == :waiting }
 
   id = queue.submit(Draft { payload: "Helo", subjects: ["outbox"] }, 0s, now, ["ann"])
-  queue.revise(id, Draft { payload: "Hello" }, now)
+  queue.revise(id, Draft { payload: "Hello" }, now, may_drop: true)
   queue.approve(id, "ann", 2, now)
   _ = queue.withdraw_objection(id, "bo")
   queue.object(id, "bo", "wait")

@@ -36,7 +36,7 @@ fn use<T: Owned>(take first: T, take edited: T, take second: T, take last: T) ->
   now = Clock.now()
   id = queue.submit(Draft { payload: first, subjects: ["inbox"] }, 1h, now, ["ann"])
   other = queue.submit(Draft { payload: second, relies_on: [id] }, 1h, now)
-  queue.revise(id, Draft { payload: edited }, now)
+  queue.revise(id, Draft { payload: edited }, now, may_drop: true)
   queue.object(id, "bo", "wait")
   queue.approve(id, "ann", queue.get(id)?.revision else 0, now)
   Console.print("{queue.withdraw_objection(id, "bo")} {queue.upcoming()?.at == now}")

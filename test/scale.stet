@@ -65,7 +65,7 @@ fn run(shape: Shape) {
 }
 
 fn rely(edit queue: Queue<Int>, number: Int, on: Int) {
-  queue.revise(Id(number), Draft { payload: number, relies_on: [Id(on)] }, start)
+  queue.revise(Id(number), Draft { payload: number, relies_on: [Id(on)] }, start, may_drop: true)
 }
 
 fn link(linking: Linking) {
@@ -108,8 +108,11 @@ fn crowd(order: Order) {
     }
   }
 
-  for revision in 2..=count {
-    queue.revise(id, Draft { payload: revision }, start)
+  // An edit's check for what it drops may not search the new draft for each part of the old.
+  reordered = Draft { payload: 0, subjects: parties.reversed(), relies_on: links.reversed() }
+  queue.revise(id, reordered, start)
+  for revision in 3..=count {
+    queue.revise(id, Draft { payload: revision }, start, may_drop: true)
     queue.approve(id, parties[0], revision, start)
   }
 

@@ -38,7 +38,7 @@ test "an action that no longer relies on another isn't taken with it" {
   var queue = Queue<Text>.new()
   a = add(edit queue, "a", 1s)
   b = add(edit queue, "b", 1s, [a])
-  queue.revise(b, Draft { payload: "b" }, at(0s))
+  queue.revise(b, Draft { payload: "b" }, at(0s), may_drop: true)
   expect queue.cancel(a).size == 1 and released(edit queue, 1s) == ["b"]
 }
 

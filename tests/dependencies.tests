@@ -34,7 +34,7 @@ test "an edit can swap which action goes first" {
   var queue = Queue<Text>.new()
   a = add(edit queue, "a", 1s)
   b = add(edit queue, "b", 9s, [a])
-  queue.revise(b, Draft { payload: "b" }, at(0s))
+  queue.revise(b, Draft { payload: "b" }, at(0s), may_drop: true)
   queue.revise(a, Draft { payload: "a", relies_on: [b] }, at(0s))
   expect released(edit queue, 9s) == ["b", "a"]
 }

@@ -1,4 +1,4 @@
-import grace { Draft, Queue }
+import grace { Draft, Id, Queue, Refusal }
 import ./helpers { add, at, released }
 
 test "an edit restarts the period, even one that's over" {
@@ -50,3 +50,61 @@ test "a purge can't get ahead of its backup by an edit that gives only a payload
   queue.revise(purge, Draft { payload: "purge old" }, at(1s)) catch _ {}
   expect released(edit queue, 1s) == [] and queue.affecting("disk") == [purge]
 }
+
+test "an edit has to be marked to drop a link or a subject" {
+  var queue = Queue<Text>.new()
+  backup = add(edit queue, "backup", 1h)
+  queue.object(backup, "bo", "wrong disk")
+  draft = Draft<Text> { payload: "purge", subjects: ["disk"], relies_on: [backup] }
+  purge = queue.submit(draft, 0s, at(0s))
+  bare = Draft<Text> { payload: "purge old" }
+  expect queue.revise(purge, bare, at(1s)) fails :drops_link(named) and named == backup
+  expect queue.revise(purge, Draft { ..draft, subjects: [] }, at(1s)) fails :drops_subject("disk")
+  expect queue.get(purge)?.revision == 1 and queue.affecting("disk") == [purge]
+  expect released(edit queue, 1s) == []
+
+  queue.revise(purge, Draft { ..draft, subjects: ["log", "disk"] }, at(1s))
+  queue.revise(purge, bare, at(1s), may_drop: true)
+  expect queue.get(purge)?.revision == 3 and released(edit queue, 1s) == ["purge old"]
+}
+
+test "an edit that starts from the action's draft changes only its payload" {
+  var queue = Queue<Text>.new()
+  draft = Draft { payload: "purge", subjects: ["disk"], relies_on: [add(edit queue, "backup", 1h)] }
+  purge = queue.submit(draft, 0s, at(0s))
+  action = queue.get(purge) else panic("it's waiting")
+  queue.revise(purge, Draft { ..action.draft, payload: "purge old mail" }, at(1s))
+  expect queue.get(purge)?.draft == Draft { ..draft, payload: "purge old mail" }
+}
+
+test "an edit can drop a link to a released action but not a running one, and that's checked last" {
+  var queue = Queue<Text>.new()
+  for name in ["released", "running"] { _ = add(edit queue, name, 0s) }
+  id = add(edit queue, "edited", 10s, [Id(1), Id(2)])
+  dependent = add(edit queue, "dependent", 10s, [id])
+  expect queue.release_next(at(0s))?.id == Id(1) and queue.start(at(0s))?.id == Id(2)
+
+  bare = Draft<Text> { payload: "new" }
+  expect queue.revise(id, bare, at(0s)) fails :drops_link(named) and named == Id(2)
+  expect queue.revise(id, Draft { ..bare, relies_on: [dependent] }, at(0s)) fails :circular(_)
+  expect queue.revise(id, Draft { ..bare, relies_on: [Id(9)] }, at(0s)) fails :unknown(_)
+  queue.revise(id, Draft { ..bare, relies_on: [Id(2)] }, at(0s))
+}
+
+test "a refused edit names the first that it would drop, in the old draft's order" {
+  var queue = Queue<Text>.new()
+  for name in ["a", "b", "c"] { _ = add(edit queue, name, 10s) }
+  relies_on: List<Id> = [Id(2), Id(3), Id(1), Id(2)]
+  draft = Draft<Text> { payload: "old", subjects: ["y", "z", "x", "y"], relies_on }
+  id = queue.submit(draft, 10s, at(0s))
+  fewer = Draft<Text> { payload: "new", subjects: ["y"], relies_on: [Id(2)] }
+  expect queue.revise(id, fewer, at(0s)) fails :drops_link(named) and named == Id(3)
+  expect queue.revise(id, Draft { ..fewer, relies_on }, at(0s)) fails :drops_subject("z")
+
+  // To reorder them, or to leave out a repeat, drops nothing.
+  tidied = Draft { ..fewer, subjects: ["x", "y", "z"], relies_on: [Id(1), Id(2), Id(3)] }
+  queue.revise(id, tidied, at(0s))
+}
+
+expect "{Refusal.drops_link(Id(1))}" == "the edit would drop the link to action 1"
+expect "{Refusal.drops_subject("disk")}" == `the edit would drop the subject "disk"`

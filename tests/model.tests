@@ -105,10 +105,22 @@ fn Model.check_relies_on(self, draft: Draft<Int>) {
   }
 }
 
+fn Model.check_keeps(self, was: Draft<Int>, draft: Draft<Int>) {
+  for other in was.relies_on {
+    if @entry(other).status is :waiting | :running and not draft.relies_on.has(other) {
+      fail Refusal.drops_link(other)
+    }
+  }
+
+  for name in was.subjects {
+    if not draft.subjects.has(name) { fail Refusal.drops_subject(name) }
+  }
+}
+
 type Step =
   | submit(Draft<Int>, delay: Duration, approvers: List<Text>)
   | submit_replacing(Draft<Int>, delay: Duration, approvers: List<Text>)
-  | revise(Id, Draft<Int>)
+  | revise(Id, Draft<Int>, may_drop: Bool)
   | object(Id, Text)
   | withdraw(Id, Text)
   | approve(Id, Text, revision: Int)
@@ -148,13 +160,14 @@ fn Model.apply(edit self, step: Step, now: Moment) -> List<Id> {
       self = trial
       return added + canceled.sorted()
     }
-    :revise(id, draft) => {
-      _ = @waiting_entry(id)
+    :revise(id, draft, may_drop) => {
+      was = copy @waiting_entry(id).draft
       @check_relies_on(draft)
       for other in draft.relies_on {
         if @with_dependents(id).has(other) { fail Refusal.circular(other) }
       }
 
+      if not may_drop { @check_keeps(was, draft) }
       for other in @with_dependents(id) {
         edit entry = @entry(other)
         if other == id {
@@ -266,7 +279,7 @@ fn apply(edit queue: Queue<Int>, model: Model, step: Step, now: Moment) -> List<
       replacement = queue.submit_replacing(draft, delay, now, approvers)
       return [replacement.id] + checked_ids(replacement.canceled, model)
     }
-    :revise(id, draft) => queue.revise(id, draft, now)
+    :revise(id, draft, may_drop) => queue.revise(id, draft, now, may_drop)
     :object(id, party) => queue.object(id, party, "no")
     :withdraw(id, party) => if queue.withdraw_objection(id, party) { return [id] }
     :approve(id, party, revision) => queue.approve(id, party, revision, now)
@@ -345,7 +358,7 @@ fn some_step(edit rng: random.Rng, model: Model) -> Step {
   (reported, attempt) = some_attempt(edit rng, model)
   match rng.below(33) {
     0..=4 => :submit(draft, 1s * (rng.below(30) - 1), some_names(edit rng))
-    5..=7 => :revise(id, draft)
+    5..=7 => :revise(id, draft, may_drop: rng.below(2) == 0)
     8..=9 => :object(id, some_name(edit rng))
     10..=12 => :withdraw(id, some_name(edit rng))
     13..=16 => :approve(id, some_name(edit rng), some_revision(edit rng, model, id))

@@ -62,7 +62,7 @@ test "one shared subject is enough, and dependents go too, but not what they rel
 test "a replacement goes by the edited drafts, and lists actions in the order of submission" {
   var queue = queue_of([on(["log"]), on(["a"]), on(["a"])], 10s)
   queue.revise(Id(1), on(["log"], [2]), at(1s))
-  queue.revise(Id(3), on(["b"]), at(1s))
+  queue.revise(Id(3), on(["b"]), at(1s), may_drop: true)
   expect outcome(queue.submit_replacing(on(["a"]), 10s, at(2s))) == (4, [1, 2])
   expect queue.waiting() == [Id(3), Id(4)]
 }

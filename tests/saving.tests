@@ -191,7 +191,7 @@ test "a queue that gives out its last id refuses more, and carries on" {
 test "an action at its last revision refuses an edit, and can still go" {
   last = Size.largest()
   var queue = from_json(saved_json.replace(`"revision":2`, "\"revision\":{last - 1}"))
-  queue.revise(Id(3), Draft { payload: "last", subjects: ["inbox"] }, at(0s))
+  queue.revise(Id(3), Draft { payload: "last", subjects: ["inbox"] }, at(0s), may_drop: true)
 
   queue = from_json(json.encode(queue.save()))
   before = queue.save()

@@ -15,7 +15,7 @@ test "a subject lists the actions that are waiting to affect it" {
   _ = released(edit queue, 1s)
   expect queue.affecting("trash") == [b, c]
 
-  queue.revise(b, Draft { payload: "b", subjects: ["sent", "trash"] }, at(1s))
+  queue.revise(b, Draft { payload: "b", subjects: ["sent", "trash"] }, at(1s), may_drop: true)
   expect queue.affecting("inbox") == [] and queue.affecting("sent") == [b]
 
   _ = queue.cancel(b)
