@@ -1,5 +1,5 @@
-import grace { Id, Queue }
-import ./helpers { add, released }
+import grace { Draft, Id, Queue }
+import ./helpers { add, at, released }
 
 test "an action is held until every objector has withdrawn" {
   var queue = Queue<Text>.new()
@@ -47,4 +47,15 @@ test "only a waiting action can be objected to" {
   expect queue.object(send, "ann", "wait") fails :too_late(_)
   expect queue.withdraw_objection(send, "ann") fails :too_late(_)
   expect queue.object(Id(2), "ann", "wait") fails :unknown(_)
+}
+
+test "a withdrawal that's retried leaves a newer objection standing" {
+  var queue = Queue<Text>.new()
+  pay = add(edit queue, "pay 10", 10s)
+  queue.object(pay, "bo", "who's this for?")
+  expect queue.withdraw_objection(pay, "bo")
+  if each(true, false) { queue.revise(pay, Draft { payload: "pay 10000" }, at(1s)) }
+  queue.object(pay, "bo", "that's too much")
+  _ = queue.withdraw_objection(pay, "bo")
+  expect released(edit queue, 11s) == []
 }
