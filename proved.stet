@@ -257,6 +257,26 @@ pub fn objection_stands(
   queue.status(id) != :released
 }
 
+// Bo's withdrawal may arrive late, or twice. Whatever has happened meanwhile, it doesn't lift an
+// objection that he has made since.
+pub fn late_withdrawal_lifts_nothing(
+  edit queue: Queue<Int>,
+  id: Id,
+  bo: Text,
+  moves: [(Move, Moment)],
+) -> Bool {
+  claim result
+
+  queue.object(id, bo, "wait") catch _ { return true }
+  for (move, now) in moves {
+    _ = hands_out(edit queue, move, now, id) catch _ { return false }
+  }
+
+  queue.object(id, bo, "never") catch _ { return true }
+  _ = queue.withdraw_objection(id, bo) catch _ {}
+  queue.get(id) is some(action) and action.objections.has(bo)
+}
+
 // While a worker is sending a mail, and once it has, nobody else is told to send it, and nobody is
 // told that it was undone. That lasts through anything but a report that this very attempt failed.
 pub fn sent_once_and_never_undone(
