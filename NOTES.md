@@ -30,6 +30,7 @@ None.
 17. A replacing submit is refused if its draft relies on an action that it would cancel, whether for a
     shared subject or as a dependent.
 18. An unmarked edit never loses a subject, or a link to an unreleased action.
+19. A withdrawal removes only the objection that it names.
 
 ## Other rules that a user would notice
 - Subjects hold nothing back. A caller who wants an order says so with `relies_on`.
@@ -54,8 +55,9 @@ None.
 - Resuming an action that has no stall or pause succeeds. A resumed action takes its old turn.
 - The latest failure's reason stays through an edit, a resume and the next attempt. It may be empty.
 - An action's period runs while it's objected to, and while it waits for another.
-- A party has one objection to an action, and objecting again replaces its reason. Withdrawing one
-  that isn't there returns false.
+- A party has one objection to an action, and objecting again replaces it, even with the same reason.
+  So an objection that's retried takes a new number, and only that one withdraws it.
+- A withdrawal from an action that isn't waiting is refused, whatever number it names.
 - Approving twice counts once. An approval can't be taken back, but an approver can object.
 - Approval waives only the period, and not an objection or the wait for another action.
 - Every edit restarts the period and clears approvals, even one that changes nothing.
@@ -66,6 +68,8 @@ None.
 - Ids and revisions count up to 2^56, which only a made-up save can bring within reach. A submit or
   an edit that would go past that is refused with `:out_of_numbers`, and the rest of the queue works.
   That counts the revisions of the dependents that have approvers, and comes before `:circular`.
+- An action's objections count as far. Another is then refused with `:out_of_numbers`, even if it only
+  replaces a reason, and those that are open stay open.
 - Attempts count as far. A start is refused with `:out_of_attempts` while it's the turn of an action
   that has none left, so cancel that one, object to it or release it.
 - An earlier version's save keeps its approvals, even those that outlived an edit of a prerequisite

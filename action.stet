@@ -76,13 +76,14 @@ pub Refusal is Shown {
       :not_an_approver => "that party isn't one of the action's approvers"
       :wrong_revision(current) => "the approval isn't for the action's current revision, {current}"
       :wrong_attempt(id) => "that attempt of action {Int(id)} isn't running"
-      :out_of_numbers => "there are no ids or revision numbers left"
+      :out_of_numbers => "there are no ids, revision numbers or objection numbers left"
       :out_of_attempts(id) => "action {Int(id)} has no attempt numbers left"
     }
   }
 }
 
-// No field has a default, or a saved action that had lost its objections would read as having none.
+// Only the fields that earlier versions didn't write have defaults. Otherwise a saved action that
+// had lost its objections would read as having none.
 pub type Action<T: Owned> {
   pub readonly id: Id,
   pub readonly draft: Draft<T>,
@@ -96,6 +97,10 @@ pub type Action<T: Owned> {
   pub readonly approvals: Set<Party>,
   pub readonly approved_at: Moment?,  // When the last of the approvers agreed.
   pub readonly attempts: Attempts?,   // This is none until it's first started.
+  // How many objections it has had, which is also the latest one's number.
+  pub readonly objection_count: Size = 0,
+  // Each open objection's number, unless it's from an earlier version. See `objection_number`.
+  pub readonly objection_numbers: Map<Party, Size> = Map(),
 }
   // Give these no messages. With any, Stet can't compare this type with the version that an
   // importer has accepted, and their build stops when they upgrade.
@@ -103,7 +108,7 @@ pub type Action<T: Owned> {
   claim every party in @approvals { @approvers.has(party) }
   claim (@approved_at is not none) == @is_approved()
 
-pub Action<T: Json + Copy + Owned> is Json
+pub Action<T: Json + Copy + Owned> is Json { omits_defaults = true }
 pub Action<T: Bytes<For> + Copy + Owned> is Bytes
 
 internal fn Action.new(
@@ -126,6 +131,12 @@ internal fn Action.new(
     approved_at: none,
     attempts: none,
   }
+}
+
+// The number that withdraws this party's objection, if they have one. It's 0 for an objection from
+// an earlier version's save.
+pub fn Action.objection_number(self, party: Str) -> Size? {
+  if @objections.has(party) { @objection_numbers.get(party) else 0 } else { none }
 }
 
 // How many attempts it has had, counting one that's running.
@@ -171,10 +182,16 @@ internal fn Action.ready_at(self) -> Moment? {
   if @pause_ends() is some(until) { max(due, until) } else { due }
 }
 
-internal fn Action.object(edit self, party: Str, reason: Str) { @objections[party] = reason }
+internal fn Action.object(edit self, party: Str, reason: Str) {
+  if @objection_count == Size.largest() { fail Refusal.out_of_numbers }
+  @objection_count += 1
+  @objections[party] = reason
+  @objection_numbers[party] = @objection_count
+}
 
-internal fn Action.withdraw_objection(edit self, party: Str) -> Bool {
-  @objections.swap_remove(party) is not none
+internal fn Action.withdraw_objection(edit self, party: Str) {
+  _ = @objections.swap_remove(party)
+  _ = @objection_numbers.swap_remove(party)
 }
 
 internal fn Action.approve(edit self, party: Str, revision: Int, now: Moment) {
@@ -239,6 +256,12 @@ pub spec fn Action.same_terms(self, was: Action<T>) -> Bool {
   @delay == was.delay and identical(@approvers, was.approvers)
 }
 
+pub spec fn Action.same_objections(self, was: Action<T>) -> Bool {
+  identical(@objections, was.objections)
+    and identical(@objection_numbers, was.objection_numbers)
+    and @objection_count == was.objection_count
+}
+
 pub spec fn Action.is_just_submitted(
   self,
   draft: Draft<T>,
@@ -253,6 +276,7 @@ pub spec fn Action.is_just_submitted(
     and @revision == 1
     and @approvals.size == 0
     and @objections.size == 0
+    and @objection_count == 0
     and @attempts is none
 }
 
@@ -263,7 +287,7 @@ pub spec fn Action.is_edit_of(self, was: Action<T>, draft: Draft<T>, now: Moment
     and @approvals.size == 0
     and @approved_at is none
     and @same_terms(was)
-    and identical(@objections, was.objections)
+    and @same_objections(was)
     and identical(@attempts, was.attempts)
 }
 
@@ -274,14 +298,22 @@ pub spec fn Action.same_but_for_next_revision(self, was: Action<T>) -> Bool {
     and @same_terms(was)
     and identical(@draft, was.draft)
     and @period_ends == was.period_ends
-    and identical(@objections, was.objections)
+    and @same_objections(was)
     and identical(@attempts, was.attempts)
 }
 
 pub spec fn Action.same_but_for_objection(self, was: Action<T>, party: Str) -> Bool {
-  identical(self, Action { ..was, objections: @objections }) and every other: Party {
-    other == party or @objections.get(other) == was.objections.get(other)
-  }
+  identical(self, Action {
+    ..was,
+    objections: @objections,
+    objection_numbers: @objection_numbers,
+    objection_count: @objection_count,
+  })
+    and every other: Party {
+      other == party
+        or (@objections.get(other) == was.objections.get(other)
+          and @objection_number(other) == was.objection_number(other))
+    }
 }
 
 pub spec fn Action.same_but_for_approval(self, was: Action<T>, party: Str) -> Bool {

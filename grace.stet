@@ -314,14 +314,23 @@ pub fn Queue.revise(edit self, id: Id, take draft: Draft<T>, now: Moment, may_dr
 }
 
 // Holds an action back until this party withdraws. Its period keeps running. If the party already
-// objects, this replaces their reason.
-pub fn Queue.object(edit self, id: Id, party: Str, reason: Str) fails Refusal {
-  claim succeeds == ((old self).status(id) == :waiting)
+// objects, this replaces their objection. Returns the action's next objection number, which the
+// withdrawal has to name.
+pub fn Queue.object(edit self, id: Id, party: Str, reason: Str) -> Size fails Refusal {
+  claim if (old self).get(id) is some(was) and not was.is_running() {
+    if was.objection_count < Size.largest() { succeeds } else { fails :out_of_numbers }
+  } else {
+    fails
+  }
+
   claim if fails :too_late(other) { (old self).status(other) == :released }
   claim if fails { identical(self, old self) } else { @same_except(old self, id) }
   claim if succeeds {
     (old self).get(id) is some(was)
       and @get(id) is some(action)
+      and result == was.objection_count + 1
+      and action.objection_count == result
+      and action.objection_number(party) == result
       and action.objections.get(party) == reason
       and action.same_but_for_objection(was, party)
   }
@@ -330,26 +339,35 @@ pub fn Queue.object(edit self, id: Id, party: Str, reason: Str) fails Refusal {
   edit action = @actions[id]
   action.object(party, reason)
   @schedule.set_time(id, action.ready_at())
+  action.objection_count
 }
 
-// Withdraws this party's objection and nobody else's. Returns whether they had one.
-pub fn Queue.withdraw_objection(edit self, id: Id, party: Str) -> Bool fails Refusal {
+// Withdraws this party's objection if it has this number, and returns whether it did. So a
+// withdrawal that's late or repeated can't remove a newer objection.
+pub fn Queue.withdraw_objection(edit self, id: Id, party: Str, number: Int) -> Bool fails Refusal {
   claim succeeds == ((old self).status(id) == :waiting)
   claim if fails :too_late(other) { (old self).status(other) == :released }
-  claim if fails { identical(self, old self) } else { @same_except(old self, id) }
   claim if succeeds {
-    (old self).get(id) is some(was)
+    result == ((old self).get(id) is some(was) and was.objection_number(party) == number)
+  }
+
+  claim if succeeds and result {
+    @same_except(old self, id)
+      and (old self).get(id) is some(was)
       and @get(id) is some(action)
-      and result == was.objections.has(party)
       and not action.objections.has(party)
+      and action.objection_count == was.objection_count
       and action.same_but_for_objection(was, party)
+  } else {
+    identical(self, old self)
   }
 
   @check_waiting(id)
+  if @known(id).objection_number(party) != number { return false }
   edit action = @actions[id]
-  had_objected = action.withdraw_objection(party)
+  action.withdraw_objection(party)
   @schedule.set_time(id, action.ready_at())
-  had_objected
+  true
 }
 
 // Records that this party agrees to an early release. Once all the approvers have, the rest of the

@@ -166,7 +166,7 @@ pub type Move =
   | revise(Id, Draft<Int>, may_drop: Bool)
   | object(Id, Text)
   | approve(Id, Text, Int)
-  | withdraw(Id, Text)
+  | withdraw(Id, Text, Int)
   | cancel(Id)
   | release_next
   | release
@@ -176,7 +176,9 @@ pub type Move =
   | resume(Id)
   | restart
 
-fn Move.is_withdrawal_by(self, party: Text) -> Bool { self is :withdraw(_, who) and who == party }
+fn Move.is_withdrawal_of(self, id: Id, party: Text, number: Int) -> Bool {
+  self is :withdraw(other, who, named) and other == id and who == party and named == number
+}
 
 fn Move.is_failure_of(self, id: Id, attempt: Int) -> Bool {
   self is :report_failed(other, number, _) and other == id and number == attempt
@@ -198,11 +200,15 @@ fn hands_out(edit queue: Queue<Int>, move: Move, now: Moment, id: Id) -> Bool {
 
   claim every party: Text {
     if (old queue).get(id) is some(was)
-        and was.objections.has(party)
-        and not move.is_withdrawal_by(party) {
+        and was.objection_number(party) is some(number)
+        and not move.is_withdrawal_of(id, party, number) {
       queue.status(id) == :canceled
         or (queue.get(id) is some(action) and action.objections.has(party))
     }
+  }
+
+  claim if (old queue).get(id) is some(was) and queue.get(id) is some(action) {
+    action.objection_count >= was.objection_count
   }
 
   claim if (old queue).get(id) is some(was)
@@ -217,9 +223,9 @@ fn hands_out(edit queue: Queue<Int>, move: Move, now: Moment, id: Id) -> Bool {
       _ = queue.submit_replacing(draft, delay, now, approvers) catch _ {}
     }
     :revise(other, draft, may_drop) => queue.revise(other, draft, now, may_drop) catch _ {}
-    :object(other, party) => queue.object(other, party, "me too") catch _ {}
+    :object(other, party) => _ = queue.object(other, party, "me too") catch _ {}
     :approve(other, party, revision) => queue.approve(other, party, revision, now) catch _ {}
-    :withdraw(other, party) => _ = queue.withdraw_objection(other, party) catch _ {}
+    :withdraw(other, party, number) => _ = queue.withdraw_objection(other, party, number) catch _ {}
     :cancel(other) => _ = queue.cancel(other) catch _ {}
     :release_next => return queue.release_next(now)?.id == id
     :release => return queue.release(now).any(action => action.id == id)
@@ -244,12 +250,12 @@ pub fn objection_stands(
 ) -> Bool {
   claim result
 
-  queue.object(id, ann, "no") catch _ { return true }
+  _ = queue.object(id, ann, "no") catch _ { return true }
   for (move, now) in moves {
     invariant queue.status(id) == :canceled
       or (queue.get(id) is some(action) and action.objections.has(ann))
 
-    if move.is_withdrawal_by(ann) { continue }
+    if move is :withdraw(_, party, _) and party == ann { continue }
     was_handed_out = hands_out(edit queue, move, now, id) catch _ { return false }
     if was_handed_out { return false }
   }
@@ -267,13 +273,16 @@ pub fn late_withdrawal_lifts_nothing(
 ) -> Bool {
   claim result
 
-  queue.object(id, bo, "wait") catch _ { return true }
+  first = queue.object(id, bo, "wait") catch _ { return true }
   for (move, now) in moves {
+    invariant queue.status(id) is :released | :canceled
+      or (queue.get(id) is some(action) and action.objection_count >= first)
+
     _ = hands_out(edit queue, move, now, id) catch _ { return false }
   }
 
-  queue.object(id, bo, "never") catch _ { return true }
-  _ = queue.withdraw_objection(id, bo) catch _ {}
+  _ = queue.object(id, bo, "never") catch _ { return true }
+  _ = queue.withdraw_objection(id, bo, first) catch _ {}
   queue.get(id) is some(action) and action.objections.has(bo)
 }
 

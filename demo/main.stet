@@ -58,14 +58,14 @@ fn empty_the_trash(edit queue: Queue<Task>, now: Moment) {
   Console.print("She empties the trash after a backup, but Bo objects.")
   backup = queue.submit(Draft { payload: :back_up }, 1h, now)
   purge = queue.submit(Draft { payload: :empty_trash, relies_on: [backup] }, 10m, now)
-  queue.object(purge, "bo", "My receipts are in there")
+  objection = queue.object(purge, "bo", "My receipts are in there")
 
   Console.print("The program restarts, and his objection still stands.")
   restart(edit queue)
   carry_out(edit queue, now + 1h)
 
   Console.print("Bo rescues his receipts, and withdraws.")
-  _ = queue.withdraw_objection(purge, "bo")
+  _ = queue.withdraw_objection(purge, "bo", objection)
   carry_out(edit queue, now + 2h)
 }
 

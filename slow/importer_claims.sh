@@ -19,8 +19,8 @@ fn hold(edit queue: Queue<Text>, now: Moment) -> Id {
   id = queue.submit(Draft { payload: "Helo", subjects: ["outbox"] }, 0s, now, ["ann"])
   queue.revise(id, Draft { payload: "Hello" }, now, may_drop: true)
   queue.approve(id, "ann", 2, now)
-  _ = queue.withdraw_objection(id, "bo")
-  queue.object(id, "bo", "wait")
+  _ = queue.withdraw_objection(id, "bo", 1)
+  _ = queue.object(id, "bo", "wait")
   _ = queue.release_next(now)
   _ = queue.release(now)
   id

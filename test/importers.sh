@@ -37,9 +37,9 @@ fn use<T: Owned>(take first: T, take edited: T, take second: T, take last: T) ->
   id = queue.submit(Draft { payload: first, subjects: ["inbox"] }, 1h, now, ["ann"])
   other = queue.submit(Draft { payload: second, relies_on: [id] }, 1h, now)
   queue.revise(id, Draft { payload: edited }, now, may_drop: true)
-  queue.object(id, "bo", "wait")
+  _ = queue.object(id, "bo", "wait")
   queue.approve(id, "ann", queue.get(id)?.revision else 0, now)
-  Console.print("{queue.withdraw_objection(id, "bo")} {queue.upcoming()?.at == now}")
+  Console.print("{queue.withdraw_objection(id, "bo", 1)} {queue.upcoming()?.at == now}")
   Console.print("{queue.waiting()} {queue.affecting("inbox")} {queue.status(id) == :waiting}")
   Console.print("{queue.preview_cancel(other).actions} {queue.cancel(other).size}")
   started = queue.start(now) else panic("it was approved")

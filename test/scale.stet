@@ -96,13 +96,13 @@ fn crowd(order: Order) {
   id = queue.submit(Draft { payload: 0, subjects: parties, relies_on: links }, 1h, start, parties)
   if order == :last_to_first { parties.reverse() }
 
-  for party in parties { queue.object(id, party, "wait") }
+  numbers = parties.map(party => queue.object(id, party, "wait"))
   for _ in 0..2 {
     for party in parties { queue.approve(id, party, 1, start) }
   }
 
-  for party in parties {
-    _ = queue.withdraw_objection(id, party)
+  for index, party in parties {
+    _ = queue.withdraw_objection(id, party, numbers[index])
     if queue.get(id)?.approvals.size != count or queue.affecting(party) != [id] {
       fail Wrong { run: order.name, step: "lookup" }
     }

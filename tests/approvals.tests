@@ -45,9 +45,9 @@ test "approvals don't override an objection, even the approver's own" {
   var queue = Queue<Text>.new()
   change = add_for_two(edit queue)
   objector = each("ann", "cy")
-  queue.object(change, objector, "wait")
+  _ = queue.object(change, objector, "wait")
   for party in ["ann", "bo"] { queue.approve(change, party, 1, at(1s)) }
   expect released(edit queue, 2s) == []
-  expect queue.withdraw_objection(change, objector)
+  expect queue.withdraw_objection(change, objector, 1)
   expect released(edit queue, 2s) == ["change"]
 }

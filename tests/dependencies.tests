@@ -24,9 +24,9 @@ test "an objection holds back the dependents too, even approved ones" {
   backup = add(edit queue, "backup", 0s)
   purge = queue.submit(Draft { payload: "purge", relies_on: [backup] }, 1h, at(0s), ["ann"])
   queue.approve(purge, "ann", 1, at(0s))
-  queue.object(backup, "bo", "wrong disk")
+  _ = queue.object(backup, "bo", "wrong disk")
   expect queue.upcoming() is none
-  expect queue.withdraw_objection(backup, "bo")
+  expect queue.withdraw_objection(backup, "bo", 1)
   expect released(edit queue, 1s) == ["backup", "purge"]
 }
 

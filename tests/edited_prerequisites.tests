@@ -24,13 +24,13 @@ test "a purge doesn't go early on an approval from before its backup was edited"
 test "an edit reaches through a dependent with no approvers, and leaves that one alone" {
   var queue = Queue<Text>.new()
   backup = add(edit queue, "backup", 0s)
-  queue.object(backup, "bo", "wrong disk")
+  _ = queue.object(backup, "bo", "wrong disk")
   verify = add(edit queue, "verify", 0s, [backup])
   purge = add_for_ann(edit queue, "purge", 1000s, [verify])
   queue.approve(purge, "ann", 1, at(1s))
   before = shown(queue, verify)
   queue.revise(backup, Draft { payload: "new backup" }, at(2s))
-  expect queue.withdraw_objection(backup, "bo")
+  expect queue.withdraw_objection(backup, "bo", 1)
   expect shown(queue, verify) == before and before.revision == 1
   expect released(edit queue, 2s) == ["new backup", "verify"]
 
@@ -47,7 +47,7 @@ test "each dependent goes up one revision, and keeps its period and objections" 
   }
 
   queue.approve(Id(4), "ann", 1, at(1s))
-  queue.object(Id(4), "cy", "wait")
+  _ = queue.object(Id(4), "cy", "wait")
   queue.revise(Id(1), Draft { payload: "step" }, at(5s))
   actions = queue.waiting().map(id => shown(queue, id))
   expect actions.all(action => action.revision == 2 and action.approvals.is_empty())

@@ -29,7 +29,7 @@ test "an edit clears the approvals, and one that was on its way is refused" {
 test "an edit doesn't get rid of an objection" {
   var queue = Queue<Text>.new()
   purge = add(edit queue, "purge", 1s)
-  queue.object(purge, "ann", "wait")
+  _ = queue.object(purge, "ann", "wait")
   queue.revise(purge, Draft { payload: "purge" }, at(1s))
   expect released(edit queue, 1h) == []
 }
@@ -44,7 +44,7 @@ test "an edit after the clock was set back doesn't shorten the period" {
 test "a purge can't get ahead of its backup by an edit that gives only a payload" {
   var queue = Queue<Text>.new()
   backup = add(edit queue, "backup", 1h)
-  queue.object(backup, "bo", "wrong disk")
+  _ = queue.object(backup, "bo", "wrong disk")
   draft = Draft<Text> { payload: "purge", subjects: ["disk"], relies_on: [backup] }
   purge = queue.submit(draft, 0s, at(0s))
   queue.revise(purge, Draft { payload: "purge old" }, at(1s)) catch _ {}
@@ -54,7 +54,7 @@ test "a purge can't get ahead of its backup by an edit that gives only a payload
 test "an edit has to be marked to drop a link or a subject" {
   var queue = Queue<Text>.new()
   backup = add(edit queue, "backup", 1h)
-  queue.object(backup, "bo", "wrong disk")
+  _ = queue.object(backup, "bo", "wrong disk")
   draft = Draft<Text> { payload: "purge", subjects: ["disk"], relies_on: [backup] }
   purge = queue.submit(draft, 0s, at(0s))
   bare = Draft<Text> { payload: "purge old" }

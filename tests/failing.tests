@@ -36,11 +36,11 @@ test "an edit keeps a pause, and a resume keeps an objection" {
   queue.revise(send, Draft { payload: "third" }, at(69s))
   expect queue.upcoming() == Upcoming { id: send, at: at(79s) }
 
-  queue.object(send, "bo", "wait")
+  _ = queue.object(send, "bo", "wait")
   expect queue.start(at(100s)) is none
   queue.resume(send)
   expect queue.start(at(100s)) is none
-  expect queue.withdraw_objection(send, "bo")
+  expect queue.withdraw_objection(send, "bo", 1)
   expect released(edit queue, 100s) == ["third"]
 }
 

@@ -1,4 +1,5 @@
 import bytes
+import codec
 import grace { Draft, Id, Queue, Saved }
 import json
 
@@ -23,6 +24,11 @@ pub fn carried(saved: Saved<Text>, route: Route) -> Saved<Text> {
     :json => json.decode_saved<Saved<Text>>(json.encode(saved))
     :bytes => bytes.try_decode<Saved<Text>>(bytes.encode(saved)) else panic("it was just written")
   }
+}
+
+pub fn from_hex(hex: Str) -> Saved<Text> {
+  bytes.try_decode<Saved<Text>>(codec.from_hex(hex) else panic("it's hex"))
+    else panic("the save can't be read")
 }
 
 pub fn without(saved: Saved<Text>, lost: [Int]) -> Saved<Text> {

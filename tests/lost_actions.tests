@@ -12,7 +12,7 @@ fn held_backup() -> Queue<Text> {
   _ = add(edit queue, "purge", 10s, [backup])
   post = add(edit queue, "post", 10s)
   _ = add(edit queue, "send", 0s)
-  queue.object(backup, "bo", "wrong disk")
+  _ = queue.object(backup, "bo", "wrong disk")
   _ = queue.cancel(post)
   expect released(edit queue, 0s) == ["send"]
   queue
@@ -84,6 +84,6 @@ test "a save from before there were attempts loads with none, and is still check
   check_held_backup(queue)
   expect queue.running() == [] and queue.stalled() == []
   expect Queue.restore(without(earlier, [1])) fails Miscounted {}
-  expect queue.withdraw_objection(Id(1), "bo")
+  expect queue.withdraw_objection(Id(1), "bo", 0)
   expect queue.start(at(10s)) == Started { id: Id(1), attempt: 1 }
 }

@@ -15,15 +15,23 @@ data Entry {
   starts: List<Moment>,  // When it was submitted, and when it was edited each time.
   revision: Size = 1,
   status: Status = :waiting,
-  objectors: List<Text> = [],
+  objections: List<(Text, Bool)> = [],  // Every one as it came: whose, and whether it's still open.
   approvals: List<(Text, Moment)> = [],  // Every one for this revision, as they came.
-  attempts: List<Moment> = [],           // When each began.
+  attempts: List<Moment> = [],  // When each began.
   failures: List<Text> = [],
   is_stalled: Bool = false,
   pause_ends: Moment? = none,
 }
 
 fn Entry.matures(self) -> Moment { (@starts.max() else panic("it was submitted")) + @delay }
+
+fn Entry.objection_number(self, party: Str) -> Int? {
+  @objections.find_where(((objector, is_open)) => is_open and objector == party).map(at => at + 1)
+}
+
+fn Entry.objectors(self) -> List<Text> {
+  @objections.filter(((_, is_open)) => is_open).map(((party, _)) => party)
+}
 
 // When its period ends or the last approver that it needs agreed, whichever is sooner.
 fn Entry.due(self) -> Moment {
@@ -70,7 +78,7 @@ fn Model.upcoming(self) -> Upcoming? {
   gone = @entries.filter(entry => entry.status == :released).map(entry => entry.id)
   var first: Upcoming? = none
   for entry in @entries {
-    if entry.status != :waiting or entry.objectors != [] or entry.is_stalled { continue }
+    if entry.status != :waiting or entry.objectors() != [] or entry.is_stalled { continue }
     if not entry.draft.relies_on.all(other => gone.has(other)) { continue }
     var turn = entry.due()
     if entry.pause_ends is some(end) and end > turn { turn = end }
@@ -122,7 +130,7 @@ type Step =
   | submit_replacing(Draft<Int>, delay: Duration, approvers: List<Text>)
   | revise(Id, Draft<Int>, may_drop: Bool)
   | object(Id, Text)
-  | withdraw(Id, Text)
+  | withdraw(Id, Text, number: Int)
   | approve(Id, Text, revision: Int)
   | cancel(Id)
   | release_next
@@ -179,11 +187,14 @@ fn Model.apply(edit self, step: Step, now: Moment) -> List<Id> {
         }
       }
     }
-    :object(id, party) => @waiting_entry(id).objectors.push(party)
-    :withdraw(id, party) => {
-      had_objected = @waiting_entry(id).objectors.has(party)
-      @entry(id).objectors.retain(objector => objector != party)
-      if had_objected { return [id] }
+    :object(id, party) => {
+      edit entry = @waiting_entry(id)
+      if entry.objection_number(party) is some(earlier) { entry.objections[earlier - 1].1 = false }
+      entry.objections.push((party, true))
+    }
+    :withdraw(id, party, number) => if @waiting_entry(id).objection_number(party) == number {
+      @entry(id).objections[number - 1].1 = false
+      return [id]
     }
     :approve(id, party, revision) => {
       edit entry = @waiting_entry(id)
@@ -280,8 +291,11 @@ fn apply(edit queue: Queue<Int>, model: Model, step: Step, now: Moment) -> List<
       return [replacement.id] + checked_ids(replacement.canceled, model)
     }
     :revise(id, draft, may_drop) => queue.revise(id, draft, now, may_drop)
-    :object(id, party) => queue.object(id, party, "no")
-    :withdraw(id, party) => if queue.withdraw_objection(id, party) { return [id] }
+    :object(id, party) => {
+      number = queue.object(id, party, "no")
+      expect number == model.entry(id).objections.size
+    }
+    :withdraw(id, party, number) => if queue.withdraw_objection(id, party, number) { return [id] }
     :approve(id, party, revision) => queue.approve(id, party, revision, now)
     :cancel(id) => {
       preview = queue.preview_cancel(id)
@@ -334,6 +348,17 @@ fn some_revision(edit rng: random.Rng, model: Model, id: Id) -> Int {
   current + [0, 0, 0, -1, 1][rng.below(5)]
 }
 
+// Mostly of the party's open objection, and otherwise of any number up to the next.
+fn some_withdrawal(edit rng: random.Rng, model: Model, id: Id) -> Step {
+  party = some_name(edit rng)
+  entry = model.entries.first_where(entry => entry.id == id) else return :withdraw(id, party, 1)
+  if rng.below(3) > 0 and entry.objection_number(party) is some(number) {
+    return :withdraw(id, party, number)
+  }
+
+  :withdraw(id, party, rng.below(entry.objections.size + 2))
+}
+
 // Mostly an attempt that's running.
 fn some_attempt(edit rng: random.Rng, model: Model) -> (Id, Int) {
   var id = some_id(edit rng, model)
@@ -360,7 +385,7 @@ fn some_step(edit rng: random.Rng, model: Model) -> Step {
     0..=4 => :submit(draft, 1s * (rng.below(30) - 1), some_names(edit rng))
     5..=7 => :revise(id, draft, may_drop: rng.below(2) == 0)
     8..=9 => :object(id, some_name(edit rng))
-    10..=12 => :withdraw(id, some_name(edit rng))
+    10..=12 => some_withdrawal(edit rng, model, id)
     13..=16 => :approve(id, some_name(edit rng), some_revision(edit rng, model, id))
     17 => :cancel(id)
     18 => :release_next
@@ -389,7 +414,8 @@ fn check_action(action: grace.Action<Int>, entry: Entry) {
   expect action.draft == entry.draft and action.revision == entry.revision
   expect action.period_ends == entry.matures()
   expect action.approvals == Set.of(entry.approvals.map(((party, _)) => party))
-  expect Set.of(action.objections.keys()) == Set.of(entry.objectors)
+  expect Set.of(action.objections.keys()) == Set.of(entry.objectors())
+  expect names.all(name => action.objection_number(name) == entry.objection_number(name))
   expect action.attempt_count() == entry.attempts.size
   expect action.attempts?.latest_began == entry.attempts.last()
   expect action.attempts?.latest_failure == entry.failures.last()
@@ -426,7 +452,10 @@ test "a queue agrees with the model after every step" (seed: u32) {
   // However they were edited, no actions are left waiting for each other.
   for id in queue.waiting() {
     queue.resume(id)
-    for name in names { _ = queue.withdraw_objection(id, name) }
+    for name in names {
+      number = model.entry(id).objection_number(name) else continue
+      expect queue.withdraw_objection(id, name, number)
+    }
   }
 
   for id in queue.running() { _ = queue.report_done(id, model.entry(id).attempts.size) }

@@ -21,7 +21,7 @@ Mailbox is Outbox {
   }
 
   fn object(edit self) -> Bool {
-    @queue.object(@send, "bo", "wait") catch _ { return false }
+    _ = @queue.object(@send, "bo", "wait") catch _ { return false }
     true
   }
 }

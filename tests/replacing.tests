@@ -75,7 +75,7 @@ test "paused, stalled, approved, held and matured actions are replaced, and pass
   queue.report_failed(Id(1), 1, "busy", at(1s), 60s)
   queue.report_failed(Id(2), 1, "gone", at(1s))
   queue.approve(Id(3), "ann", 1, at(1s))
-  queue.object(Id(4), "bo", "wait")
+  _ = queue.object(Id(4), "bo", "wait")
   before = queue.save()
 
   replacement = queue.submit_replacing(on(["s"]), 30s, at(2s), ["ann"])

@@ -2,7 +2,7 @@ import bytes { Bytes }
 import codec
 import grace { Damaged, Draft, Id, Queue, Saved }
 import json { Json }
-import ./helpers { add, at, released }
+import ./helpers { add, at, from_hex, released }
 
 fn from_json(text: Str) -> Queue<Text> { Queue.restore(json.decode<Saved<Text>>(text)) }
 
@@ -21,15 +21,26 @@ const saved_hex = "83742572e8f6fa4102a209a001fa3004579e5dd85df9b28eb909bfa3e71a8
   + "0d4c6145747261736845707572676541046143616e6e1b40e6a2d60360021b00a493d66143616e6ee083d0"
   + "2caa440d4c60466261636b75704101601a60e316046242626f4a77726f6e67206469736b011a60e3166004"
 
-// The same two, with the count. That's still the JSON of a queue that has started nothing.
+// The same two, with the count.
 const counted_json = saved_json.replace(`"canceled":[2]`, `"canceled":[2],"released":1`)
 const counted_hex = saved_hex.replace("83742572e8f6fa4102", "847425fab272e8f6fa410201")
 
-// Bytes leave no field out, so they now have a place for attempts, and a count of those.
-const current_hex = counted_hex
+// Bytes leave no field out, so they then gained a place for attempts, and a count of those.
+const attempts_hex = counted_hex
   .replace("a209a001", "a20aa001731b")
   .replace("847425fab272e8f6fa410201", "857425fab2c7db72e8f6fa41020100")
   .replace("83d02caa440d4c", "e083d02caa440d4c")
+
+// And as it's written now, with a number for Bo's objection.
+const current_json = counted_json.replace(
+  `"approvals":[]`,
+  `"approvals":[],"objection_count":1,"objection_numbers":{"bo":1}`,
+)
+
+const current_hex = "857425fab2c7db72e8f6fa41020100a20ca001731bfa3004579e5dd85df9b2dab78eb909"
+  + "bfb9e0a3e71a80841ee083d02caa440d4c6145747261736845707572676541046143616e6e1b40e6a2d60360"
+  + "60021b00a493d6006143616e6ee0e083d02caa440d4c60466261636b75704101601a60e316046242626f4a77"
+  + "726f6e67206469736b6242626f01011a60e316016004"
 
 fn busy_queue() -> Queue<Text> {
   var queue = Queue<Text>.new()
@@ -40,21 +51,24 @@ fn busy_queue() -> Queue<Text> {
   backup = add(edit queue, "backup", 1.5s, [send])
   queue.revise(purge, Draft { payload: "purge", subjects: ["trash"], relies_on: [backup] }, at(1s))
   queue.approve(purge, "ann", 2, at(2s))
-  queue.object(backup, "bo", "wrong disk")
+  _ = queue.object(backup, "bo", "wrong disk")
   queue
 }
 
-expect json.encode(busy_queue().save()) == counted_json
+expect json.encode(busy_queue().save()) == current_json
 expect codec.hex(bytes.encode(busy_queue().save())) == current_hex
+expect json.decode_saved<Saved<Text>>(current_json) == busy_queue().save()
+expect from_hex(current_hex) == busy_queue().save()
 
-expect json.decode_saved<Saved<Text>>(counted_json) == busy_queue().save()
-expect json.decode_saved<Saved<Text>>(saved_json) == Saved { ..busy_queue().save(), released: none }
+test "an earlier version's save is read with all that it says, and no more" {
+  counted = json.decode_saved<Saved<Text>>(counted_json)
+  expect json.encode(counted) == counted_json
+  expect from_hex(counted_hex) == counted and from_hex(attempts_hex) == counted
 
-expect codec.from_hex(each(counted_hex, current_hex)) is some(saved)
-  and bytes.try_decode<Saved<Text>>(saved) == busy_queue().save()
-
-expect codec.from_hex(saved_hex) is some(saved)
-  and bytes.try_decode<Saved<Text>>(saved) == Saved { ..busy_queue().save(), released: none }
+  uncounted = Saved { ..counted, released: none }
+  expect json.decode_saved<Saved<Text>>(saved_json) == uncounted
+    and from_hex(saved_hex) == uncounted
+}
 
 test "a restored queue carries on where it was saved" {
   var queue = from_json(each(saved_json, counted_json))
@@ -62,7 +76,7 @@ test "a restored queue carries on where it was saved" {
   expect queue.affecting("trash") == [Id(3)]
   expect queue.preview_cancel(Id(4)).actions == [Id(4), Id(3)]
   expect released(edit queue, 2h) == []
-  expect queue.withdraw_objection(Id(4), "bo")
+  expect queue.withdraw_objection(Id(4), "bo", 0)
   expect released(edit queue, 2s) == ["backup", "purge"]
   expect add(edit queue, "next", 1s) == Id(5)
 }
@@ -199,6 +213,19 @@ test "an action at its last revision refuses an edit, and can still go" {
   expect queue.save() == before and queue.affecting("inbox") == [Id(3)]
   queue.approve(Id(3), "ann", last, at(0s))
   expect released(edit queue, 0s) == ["last"]
+}
+
+test "an action that has had its last objection refuses another, and can still go" {
+  last = Size.largest()
+  var queue =
+    from_json(saved_json.replace(`"delay":1.5`, "\"delay\":1.5,\"objection_count\":{last - 1}"))
+  expect queue.object(Id(4), "bo", "last") == last
+
+  queue = from_json(json.encode(queue.save()))
+  before = queue.save()
+  expect queue.object(Id(4), each("bo", "cy"), "one too many") fails :out_of_numbers
+  expect queue.save() == before and queue.withdraw_objection(Id(4), "bo", last)
+  expect released(edit queue, 2s) == ["backup", "purge"]
 }
 
 test "an action that has had its last attempt refuses a start, and can still be released" {

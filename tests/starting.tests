@@ -31,7 +31,7 @@ test "it's too late to change a running action, but a draft can come to rely on 
   before = queue.save()
   expect queue.revise(send, Draft { payload: "edited" }, at(0s)) fails :too_late_running(_)
   expect queue.object(send, "bo", "wait") fails :too_late_running(_)
-  expect queue.withdraw_objection(send, "bo") fails :too_late_running(_)
+  expect queue.withdraw_objection(send, "bo", 1) fails :too_late_running(_)
   expect queue.approve(send, "ann", 1, at(0s)) fails :too_late_running(_)
   expect queue.preview_cancel(send) fails :too_late_running(_)
   expect queue.cancel(send) fails :too_late_running(_)
