@@ -463,6 +463,19 @@ test "a queue agrees with the model after every step" (seed: u32) {
   expect queue.waiting() == []
 }
 
+// A queue that has been through a random run, for other tests to start from.
+pub fn some_queue(edit rng: random.Rng) -> Queue<Int> {
+  var queue = Queue<Int>.new(), model = Model {}, now = at(0s)
+  for _ in 0..rng.below(80) {
+    now += some_tick(edit rng)
+    step = some_step(edit rng, model)
+    _ = model.apply(step, now) catch _ { continue }
+    _ = apply(edit queue, model, step, now)
+  }
+
+  queue
+}
+
 test "a save loads only if it has lost nothing, and no action is blamed for a loss" (seed: u32) {
   var rng = random.new(seed), queue = Queue<Int>.new(), model = Model {}, now = at(0s)
   for _ in 0..60 {
