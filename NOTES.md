@@ -31,6 +31,8 @@ None.
     shared subject or as a dependent.
 18. An unmarked edit never loses a subject, or a link to an unreleased action.
 19. A withdrawal removes only the objection that it names.
+20. A new save with one value lost or changed never loads as a queue that differs outside its payloads.
+    Missing one such change in a billion is acceptable, and so is missing a deliberate forgery.
 
 ## Other rules that a user would notice
 - Subjects hold nothing back. A caller who wants an order says so with `relies_on`.
@@ -74,5 +76,6 @@ None.
   that has none left, so cancel that one, object to it or release it.
 - An earlier version's save keeps its approvals, even those that outlived an edit of a prerequisite
   under that version, since nothing in it marks them.
+- A save that has lost only its `checksum` or its `released` count loads, since it gives the same queue.
 - A Draft that's read from JSON or bytes needs `subjects` and `relies_on`, even if they're empty.
 - Parties and subjects are compared byte for byte.

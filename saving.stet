@@ -4,6 +4,7 @@ part of grace
 
 import bytes { Bytes }
 import json { Json }
+import ./checksum as checksums
 
 // All of a queue's state. It can be written as JSON or as bytes if the payload can.
 pub data Saved<T: Owned> {
@@ -16,9 +17,10 @@ pub data Saved<T: Owned> {
   // How many of the listed actions have had attempts. Earlier versions wrote no attempts, so
   // without this, a running or stalled action that had lost its own would read as never started.
   started: Int = 0,
+  // Covers the rest of the queue, but not its payloads. Earlier versions didn't write this.
+  checksum: Int? = none,
 }
 
-// Until a queue starts an action, its JSON is what earlier versions wrote, and can read.
 pub Saved<T: Json + Copy + Owned> is Json { omits_defaults = true }
 pub Saved<T: Bytes<For> + Copy + Owned> is Bytes
 
@@ -39,9 +41,17 @@ pub Miscounted is Shown {
   }
 }
 
+// A value in the save has been lost or changed since it was written. There's no telling which.
+pub data Altered {}
+
+pub Altered is Shown {
+  fn text(self) -> Text { "the saved queue doesn't match its checksum" }
+}
+
 pub fn Queue.save<T: Owned + Copy>(self) -> Saved<T> {
   claim @is_saved_as(result) and result.lists_each_once()
   claim result.released is not none and result.adds_up()
+  claim result.checksum is not none and result.matches_checksum()
 
   ids = @actions.keys().sorted()
   var waiting = List<Action<T>>()
@@ -53,18 +63,31 @@ pub fn Queue.save<T: Owned + Copy>(self) -> Saved<T> {
   }
 
   prove every i, id in ids { waiting[i].id == id }
+  prove is_listed_as(@actions, waiting)
   canceled = @canceled.keys()
   released = @submitted - waiting.size - canceled.size
-  Saved { submitted: @submitted, waiting, canceled, released, started: count_started(waiting) }
+  started = count_started(waiting)
+  checksum = checksums.of_queue(@submitted, waiting, canceled)
+  Saved { submitted: @submitted, waiting, canceled, released, started, checksum }
 }
 
 // Fails if the saved actions don't fit together, as when two of them wait for each other, or if
-// any has been lost.
-pub fn Queue.restore<T: Owned + Copy>(saved: Saved<T>) -> Queue<T> fails Damaged | Miscounted {
-  claim if succeeds { result.is_saved_as(saved) and saved.adds_up() }
+// anything but a payload has been lost or changed.
+pub fn Queue.restore<T: Owned + Copy>(saved: Saved<T>) -> Queue<T>
+    fails Damaged | Miscounted | Altered {
+  claim if succeeds {
+    result.is_saved_as(saved) and saved.adds_up() and saved.matches_checksum()
+  }
+
   claim every queue: Queue<T> {
     if queue.has_all_in(saved) and saved.lists_each_once() {
-      if saved.adds_up() { succeeds } else { fails Miscounted }
+      if not saved.adds_up() {
+        fails Miscounted
+      } else if not saved.matches_checksum() {
+        fails Altered
+      } else {
+        succeeds
+      }
     }
   }
 
@@ -140,6 +163,7 @@ pub fn Queue.restore<T: Owned + Copy>(saved: Saved<T>) -> Queue<T> fails Damaged
 
   if schedule.action_on_cycle() is some(id) { fail Damaged { id } }
   if not saved.adds_up() { fail Miscounted {} }
+  if not saved.matches_checksum() { fail Altered {} }
   Queue {
     submitted,
     actions: waiting,
@@ -156,6 +180,12 @@ pub fn Queue.restore<T: Owned + Copy>(saved: Saved<T>) -> Queue<T> fails Damaged
 fn Saved.adds_up(self) -> Bool {
   (@released is none or @released == @submitted - @waiting.size - @canceled.size)
     and @started == count_started(@waiting)
+}
+
+// One that has no checksum is an earlier version's. Or it has lost just that, and is otherwise
+// sound.
+fn Saved.matches_checksum(self) -> Bool {
+  @checksum is none or @checksum == checksums.of_queue(@submitted, @waiting, @canceled)
 }
 
 fn count_started<T: Owned>(listed: [Action<T>]) -> Int {

@@ -1,10 +1,10 @@
 // Saves in which one value has been lost or changed.
 
 import bytes { Anywhere, Bytes }
-import grace { Id, Queue, Saved }
+import grace { Action, Altered, Id, Queue, Saved }
 import json { Json, Tree }
 import random
-import ./helpers { add, released }
+import ./helpers { Route, add, carried, from_hex, released }
 import ./model { some_queue }
 
 // One action has been released. A purge waits for a backup, and a payment for Bo.
@@ -32,13 +32,59 @@ test "a save is refused if one wrong value would let an action go" {
     (`T01:00:00`, `T00:00:00`),
   )
 
-  expect load_with(held_back().save(), good, bad) fails _
+  expect load_with(held_back().save(), good, bad) fails Altered {}
 }
 
 test "a save loads with only a payload changed, and holds back all that it did" {
   payload = each("backup", "another backup")
   var queue = load_with(held_back().save(), "backup", payload)
   expect queue.get(Id(2))?.draft.payload == payload and released(edit queue, 0s) == []
+}
+
+// That queue, as it was written before there were checksums or objection numbers.
+const earlier_json = `{"submitted":4,"waiting":[`
+  + `{"id":2,"draft":{"payload":"backup","subjects":[],"relies_on":[]},"revision":1,"delay":3600,`
+  + `"approvers":[],"period_ends":"1970-01-01T01:00:00.000Z","objections":{},"approvals":[]},`
+  + `{"id":3,"draft":{"payload":"purge","subjects":[],"relies_on":[2]},"revision":1,"delay":0,`
+  + `"approvers":[],"period_ends":"1970-01-01T00:00:00.000Z","objections":{},"approvals":[]},`
+  + `{"id":4,"draft":{"payload":"pay","subjects":[],"relies_on":[]},"revision":1,"delay":0,`
+  + `"approvers":[],"period_ends":"1970-01-01T00:00:00.000Z","objections":{"bo":"wait"},`
+  + `"approvals":[]}],"canceled":[],"released":1}`
+
+const earlier_hex = "857425fab2c7db72e8f6fa400100a30aa001731bfa3004579e5dd85df9b28eb909bfa3e7e0e083"
+  + "d02caa440d4c60466261636b757040601b00a493d60260011b00a493d660e0e083d02caa440d4c6045707572"
+  + "6765410260000360010060e0e083d02caa440d4c6043706179406000046242626f447761697401006004"
+
+test "an earlier version's save loads, and is checked once it has been saved again" {
+  var queue =
+    Queue.restore(each(json.decode_saved<Saved<Text>>(earlier_json), from_hex(earlier_hex)))
+  expect queue.status(Id(1)) == :released and queue.waiting() == [Id(2), Id(3), Id(4)]
+  expect queue.get(Id(4))?.objection_number("bo") == 0
+  if each(false, true) {
+    queue = Queue.restore(carried(queue.save(), each(Route.all)))
+  }
+
+  expect queue.object(Id(4), "cy", "wait") == 1 and queue.withdraw_objection(Id(4), "bo", 0)
+
+  saved = carried(queue.save(), each(Route.all))
+  expect Queue.restore(saved).save() == saved
+  expect load_with(saved, `"relies_on":[2]`, `"relies_on":[]`) fails Altered {}
+}
+
+test "a save that still gives the same queue loads, as when a database has sorted it" (seed: u32) {
+  var rng = random.new(seed)
+  queue = some_queue(edit rng)
+  saved = queue.save()
+  var tree = as_tree(Saved {
+    ..saved,
+    waiting: saved.waiting.reversed(),
+    canceled: saved.canceled.reversed(),
+  })
+
+  tree.sort()
+  _ = tree.remove(["released", "checksum", "neither"][rng.below(3)])
+  loaded = Queue.restore(json.decode_saved<Saved<Int>>(tree.json()))
+  expect outside_payloads(loaded) == outside_payloads(queue)
 }
 
 // The rest know nothing of a save's fields, so they try one that's added later too.
@@ -56,8 +102,8 @@ fn blank_payloads(edit tree: Tree) {
 fn as_tree<T: Json>(value: T) -> Tree { Tree.read_json(json.encode(value)) else panic("it's JSON") }
 
 // All that a caller can see of a queue, apart from its payloads.
-fn outside_payloads<T: Json + Copy + Owned>(queue: Queue<T>) -> (List<Text>, Tree) {
-  var statuses = List<Text>(), actions = List<grace.Action<T>>()
+fn outside_payloads<T: Json + Copy + Owned>(queue: Queue<T>) -> (List<Text>, List<Action<Int?>>) {
+  var statuses = List<Text>(), actions = List<Action<T>>()
   while queue.status(Id(statuses.size + 1)) is some(status) {
     statuses.push(status.name)
     if queue.get(Id(statuses.size)) is some(action) { actions.push(action) }
@@ -65,7 +111,7 @@ fn outside_payloads<T: Json + Copy + Owned>(queue: Queue<T>) -> (List<Text>, Tre
 
   var tree = as_tree(actions)
   blank_payloads(edit tree)
-  (statuses, tree)
+  (statuses, json.decode<List<Action<Int?>>>(tree.json()))
 }
 
 fn check_refused_or_same<T: Json + Copy + Owned>(saved: Saved<T>?, queue: Queue<T>) {

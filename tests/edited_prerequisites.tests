@@ -2,7 +2,7 @@
 
 import grace { Action, Draft, Id, Queue, Saved, Upcoming }
 import json
-import ./helpers { add, at, released }
+import ./helpers { add, at, released, unchecked }
 
 fn add_for_ann(edit queue: Queue<Text>, payload: Str, delay: Duration, relies_on: [Id] = []) -> Id {
   queue.submit(Draft { payload, relies_on }, delay, at(0s), approvers: ["ann"])
@@ -74,7 +74,7 @@ test "an edit keeps the approvals of what it relies on, and of unrelated actions
 // revision.
 fn with_second_at(queue: Queue<Text>, revision: Size) -> Queue<Text> {
   head = `"relies_on":[1]},"revision":`
-  text = json.encode(queue.save()).replace("{head}1", "{head}{revision}")
+  text = json.encode(unchecked(queue.save())).replace("{head}1", "{head}{revision}")
   Queue.restore(json.decode_saved<Saved<Text>>(text))
 }
 

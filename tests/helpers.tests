@@ -31,6 +31,9 @@ pub fn from_hex(hex: Str) -> Saved<Text> {
     else panic("the save can't be read")
 }
 
+// A save without its checksum, as earlier versions wrote. Only that kind loads once it's changed.
+pub fn unchecked(saved: Saved<Text>) -> Saved<Text> { Saved { ..saved, checksum: none } }
+
 pub fn without(saved: Saved<Text>, lost: [Int]) -> Saved<Text> {
   Saved {
     ..saved,

@@ -103,7 +103,8 @@ test "what refuses a plain submit refuses a replacing one, which then uses no id
 
 test "a queue that has no ids left replaces nothing" {
   saved = queue_of([on(["s"])], 10s).save()
-  var queue = Queue.restore(Saved { ..saved, submitted: Size.largest(), released: none })
+  var queue =
+    Queue.restore(Saved { ..saved, submitted: Size.largest(), released: none, checksum: none })
   expect refusal(edit queue, on(["s"])) == :out_of_numbers
 }
 

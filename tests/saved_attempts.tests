@@ -4,7 +4,7 @@ import bytes
 import codec
 import grace { Damaged, Id, Miscounted, Queue, Saved, Started, Upcoming }
 import json
-import ./helpers { Route, add, at, carried, from_hex, without }
+import ./helpers { Route, add, at, carried, from_hex, unchecked, without }
 
 fn mid_work() -> Saved<Text> {
   var queue = Queue<Text>.new()
@@ -48,16 +48,19 @@ const saved_hex = "857425fab2c7db72e8f6fa400003a40aa001731bfa3004579e5dd85df9b28
   + "716fb445e4c0b33e0044676f6e650183d02caa440d4c6044706f73744060000360010060e0e083d02caa440d"
   + "4c6045707572676541016000046001006004"
 
-// The bytes now have a place for objection numbers too.
-const current_hex = "857425fab2c7db72e8f6fa400003a40ca001731bfa3004579e5dd85df9b2dab78eb909bf"
-  + "b9e0a3e7e084c74ac2716fb445e4c032a300e00183d02caa440d4c60466261636b7570406000016060010000"
-  + "60e084c74ac2716fb445e4c1d29d1b40c9a2030044627573790183d02caa440d4c604473656e644060000260"
-  + "6001000060e084c74ac2716fb445e4c0b33e0044676f6e650183d02caa440d4c6044706f7374406000036060"
-  + "01000060e0e083d02caa440d4c60457075726765410160000460600100006004"
+// And as it's written now, with a checksum, and in bytes a place for objection numbers.
+const current_json = saved_json.replace(`"started":3`, `"started":3,"checksum":1063932076460794`)
 
-expect json.encode(mid_work()) == saved_json
+const current_hex = "86742587abfab2c7db72e8f6fa401efa8a7bfda3c7030003a40ca001731bfa3004579e5dd85df9"
+  + "b2dab78eb909bfb9e0a3e7e084c74ac2716fb445e4c032a300e00183d02caa440d4c60466261636b75704060"
+  + "0001606001000060e084c74ac2716fb445e4c1d29d1b40c9a2030044627573790183d02caa440d4c60447365"
+  + "6e6440600002606001000060e084c74ac2716fb445e4c0b33e0044676f6e650183d02caa440d4c6044706f73"
+  + "7440600003606001000060e0e083d02caa440d4c60457075726765410160000460600100006004"
+
+expect json.encode(mid_work()) == current_json
 expect codec.hex(bytes.encode(mid_work())) == current_hex
-expect from_hex(saved_hex) == mid_work()
+expect json.decode_saved<Saved<Text>>(saved_json) == unchecked(mid_work())
+expect from_hex(saved_hex) == unchecked(mid_work())
 
 fn load_with(good: Str, bad: Str) -> Queue<Text> {
   Queue.restore(json.decode<Saved<Text>>(saved_json.replace(good, bad)))

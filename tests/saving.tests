@@ -2,7 +2,7 @@ import bytes { Bytes }
 import codec
 import grace { Damaged, Draft, Id, Queue, Saved }
 import json { Json }
-import ./helpers { add, at, from_hex, released }
+import ./helpers { add, at, from_hex, released, unchecked }
 
 fn from_json(text: Str) -> Queue<Text> { Queue.restore(json.decode<Saved<Text>>(text)) }
 
@@ -31,16 +31,16 @@ const attempts_hex = counted_hex
   .replace("847425fab272e8f6fa410201", "857425fab2c7db72e8f6fa41020100")
   .replace("83d02caa440d4c", "e083d02caa440d4c")
 
-// And as it's written now, with a number for Bo's objection.
-const current_json = counted_json.replace(
-  `"approvals":[]`,
-  `"approvals":[],"objection_count":1,"objection_numbers":{"bo":1}`,
-)
+// And as it's written now, with a number for Bo's objection and a checksum. These are saves that
+// later versions have to accept, so the checksum can't change.
+const current_json = counted_json
+  .replace(`"approvals":[]`, `"approvals":[],"objection_count":1,"objection_numbers":{"bo":1}`)
+  .replace(`"released":1`, `"released":1,"checksum":131042121021290`)
 
-const current_hex = "857425fab2c7db72e8f6fa41020100a20ca001731bfa3004579e5dd85df9b2dab78eb909"
-  + "bfb9e0a3e71a80841ee083d02caa440d4c6145747261736845707572676541046143616e6e1b40e6a2d60360"
-  + "60021b00a493d6006143616e6ee0e083d02caa440d4c60466261636b75704101601a60e316046242626f4a77"
-  + "726f6e67206469736b6242626f01011a60e316016004"
+const current_hex = "86742587abfab2c7db72e8f6fa41021d6af7129f2e770100a20ca001731bfa3004579e5dd85df9"
+  + "b2dab78eb909bfb9e0a3e71a80841ee083d02caa440d4c6145747261736845707572676541046143616e6e1b"
+  + "40e6a2d6036060021b00a493d6006143616e6ee0e083d02caa440d4c60466261636b75704101601a60e31604"
+  + "6242626f4a77726f6e67206469736b6242626f01011a60e316016004"
 
 fn busy_queue() -> Queue<Text> {
   var queue = Queue<Text>.new()
@@ -95,7 +95,7 @@ test "a save whose actions don't fit together is refused" {
     (`"relies_on":[1]`, `"relies_on":[5]`, 4),
   )
 
-  text = each(saved_json, counted_json)
+  text = each(saved_json, counted_json, current_json)
   expect from_json(text.replace(good, bad)) fails Damaged { id } and id == Id(blamed)
 }
 
@@ -104,7 +104,7 @@ test "of all the ways to link three actions, a save is refused for just those wi
   ids = List.filled_by(3, index => add(edit queue, "{index}", 0s))
   for bits in 0..512 {
     links = List.filled_by(3, a => ids.filter(b => ((bits >> (3 * a + Int(b) - 1)) & 1) == 1))
-    var text = json.encode(queue.save())
+    var text = json.encode(unchecked(queue.save()))
     for index, relies_on in links {
       head = "\"{index}\",\"subjects\":[],\"relies_on\":"
       text = text.replace("{head}[]", head + json.encode(relies_on.map(id => Int(id))))
@@ -234,7 +234,8 @@ test "an action that has had its last attempt refuses a start, and can still be 
   id = add(edit queue, "send", 0s)
   _ = queue.start(at(0s))
   queue.report_failed(id, 1, "busy", at(0s), 0s)
-  queue = from_json(json.encode(queue.save()).replace(`"count":1`, "\"count\":{last - 1}"))
+  queue =
+    from_json(json.encode(unchecked(queue.save())).replace(`"count":1`, "\"count\":{last - 1}"))
   expect queue.start(at(0s))?.attempt == last
   queue.report_failed(id, last, "busy", at(0s), 0s)
 
@@ -250,4 +251,5 @@ test "any delay and time can be saved" (delay: Duration, now: Moment) {
   saved = queue.save()
   expect json.decode<Saved<Text>>(json.encode(saved)) == saved
   expect bytes.try_decode<Saved<Text>>(bytes.encode(saved)) == saved
+  expect Queue.restore(json.decode<Saved<Text>>(json.encode(saved))).save() == saved
 }
