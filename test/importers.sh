@@ -82,3 +82,21 @@ fn restart(queue: Queue<Text>) -> Queue<Text>? {
 
 fn main() { _ = restart(Queue<Text>.new()) }
 STET
+
+# test/accepted is what this program recorded before saves had checksums or objection numbers. If it
+# had to call any of those saves lost, or vouch for them, `stet accept` would fail.
+release upgrades test/accepted <<'STET'
+import local/grace { Queue, Saved }
+import bytes { Bytes }
+import json { Json }
+
+data State is Json, Bytes { queue: Saved<Text> }
+
+fn main() {
+  saved = Queue<Text>.new().save()
+  _ = Queue.restore(json.decode_saved<Saved<Text>>(json.encode(saved)))
+  _ = Queue.restore(bytes.try_decode<Saved<Text>>(bytes.encode(saved)) else panic("it was just saved"))
+  _ = json.decode_saved<State>(json.encode(State { queue: saved }))
+  _ = bytes.try_decode<State>(bytes.encode(State { queue: saved }))
+}
+STET

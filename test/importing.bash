@@ -5,13 +5,15 @@ package=$PWD
 work=$(mktemp -d)
 trap 'rm -rf "$work"' EXIT
 
-# Releases and runs the program on standard input.
+# Releases and runs the program on standard input. A second argument names a folder that has the
+# saved types of that program's last release.
 release() (
   stet new "$work/$1" tool empty > /dev/null
   cd "$work/$1"
   cat > src/main.stet
   stet add "$package" local/grace > /dev/null
-  stet accept > /dev/null
+  if [ $# -gt 1 ]; then cp -R "$package/$2" saved; fi
+  stet accept
   stet release 2>&1 | tee "$work/$1.log"
   out/main
 )
