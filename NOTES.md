@@ -53,6 +53,8 @@ None.
   to the one that was submitted first. The end of a pause counts instead, if it's later.
 - A pause counts from the time in the report, and has a delay's limits. A negative one is refused as
   `:negative_delay`, but only if the report is for the running attempt.
+- In README.md's loop, a start that couldn't be saved still counts as an attempt. It never stalls the
+  action, which can go again at once, behind those that were already due.
 - A pause that has passed still shows, and sets the action's turn, until it's started or resumed.
 - Resuming an action that has no stall or pause succeeds. A resumed action takes its old turn.
 - The latest failure's reason stays through an edit, a resume and the next attempt. It may be empty.

@@ -9,7 +9,12 @@ pub fn run_due<T: Copy + Owned, E>(
   carry_out: fn(T) -> Outcome,
 ) {
   while queue.start(Clock.now()) is some(Started { id, attempt }) {
-    store(queue.save())  // Before the work, or a crash could repeat it unnoticed.
+    // Save before the work, or a crash could repeat it unnoticed.
+    store(queue.save()) catch failure {
+      queue.report_failed(id, attempt, "its start couldn't be saved", Clock.now(), 0s)
+      fail failure
+    }
+
     action = queue.get(id) else panic("it was just started")
     match carry_out(action.draft.payload) {
       :done => _ = queue.report_done(id, attempt)
