@@ -45,6 +45,22 @@ test "while saves fail no work is done, and no action is left running" {
   expect done == [1, 2] and queue.waiting() == []
 }
 
+test "10,000 actions are carried out once each and in order, for 20 saves" {
+  var queue = due(10_000), done = List<Int>(), saves = 0
+  run_due(
+    edit queue,
+    _ => {
+      saves += 1
+      expect saves <= 20
+    },
+    number => {
+      done.push(number)
+      :done
+    },
+  )
+  expect done == List.filled_by(10_000, index => index + 1) and saves == 20
+}
+
 // The world outside the loop, where a save or a piece of work may fail.
 port Outside {
   store(saved: Saved<Int>) -> Bool
