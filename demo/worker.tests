@@ -61,6 +61,21 @@ test "10,000 actions are carried out once each and in order, for 20 saves" {
   expect done == List.filled_by(10_000, index => index + 1) and saves == 20
 }
 
+test "each batch is as full as it can be, and costs two saves" (count: u8, extra: u8) {
+  batch_size = 1 + Int(extra)
+  var queue = due(count), running = List<Int>()
+  run_due(
+    edit queue,
+    saved => running.push(saved.waiting.count(action => action.is_running())),
+    _ => :done,
+  )
+
+  // A batch is running in its first save, and gone from its second.
+  var expected = List<Int>()
+  for done in 0..Int(count) by batch_size { expected += [min(batch_size, count - done), 0] }
+  expect running == expected and queue.waiting() == []
+}
+
 // The world outside the loop, where a save or a piece of work may fail.
 port Outside {
   store(saved: Saved<Int>) -> Bool
