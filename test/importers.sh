@@ -100,3 +100,29 @@ fn main() {
   _ = bytes.try_decode<State>(bytes.encode(State { queue: saved }))
 }
 STET
+
+# README.md's worker loop, copied as it's shown. Its first save fails, since the folder is missing.
+{
+  printf 'import io\nimport json\nimport local/grace { Draft }\n'
+  sed 's|^import grace |import local/grace |' demo/worker.stet
+  cat <<'STET'
+
+fn send_mail(text: Text) -> Outcome {
+  Console.print(text)
+  :done
+}
+
+fn work(edit queue: Queue<Text>) {
+  run_due(edit queue, 1000, saved => io.save("state/queue.json", json.encode(saved)), send_mail)
+}
+
+fn main() {
+  var queue = Queue<Text>.new()
+  id = queue.submit(Draft { payload: "Hello" }, 0s, Clock.now())
+  work(edit queue) catch io.Error(_) { io.make_folders("state") }
+  if queue.status(id) != :waiting { panic("the action should be waiting again") }
+  work(edit queue)
+  if queue.status(id) != :released { panic("the action should have been carried out") }
+}
+STET
+} | release worker

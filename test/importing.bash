@@ -12,6 +12,7 @@ release() (
   cd "$work/$1"
   cat > src/main.stet
   stet add "$package" local/grace > /dev/null
+  stet needs src/main.stet --fix > /dev/null  # Lets the program reach the files that it names.
   if [ $# -gt 1 ]; then cp -R "$package/$2" saved; fi
   stet accept
   stet release 2>&1 | tee "$work/$1.log"
