@@ -95,3 +95,7 @@ I read the code, and tried what the first review didn't, from programs that impo
     errors. For two, the only ways out that it offers an importer are `Saved:lost` and deleting saved/. The
     old saves do load after `Saved:lost`. An importer that used plain `json.decode`, as that version's
     README.md said to, upgrades cleanly, and so do those of the four later versions.
+
+## Since those reviews
+Gaps 2 and 9 to 13 have been fixed. The checksum also closes gap 6, for a save that has one. Rule 8 in
+NOTES.md now allows for gap 3. The rest stand.

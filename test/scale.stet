@@ -101,6 +101,7 @@ fn crowd(order: Order) {
     for party in parties { queue.approve(id, party, 1, start) }
   }
 
+  queue = Queue.restore(queue.save())  // Its checksum may look at each party only once.
   for index, party in parties {
     _ = queue.withdraw_objection(id, party, numbers[index])
     if queue.get(id)?.approvals.size != count or queue.affecting(party) != [id] {
