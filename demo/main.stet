@@ -6,6 +6,7 @@
 
 import grace { Draft, Queue, Saved }
 import json { Json }
+import ./worker
 
 // What to do is stored as data, and carried out when it's released.
 type Task =
@@ -98,6 +99,24 @@ fn correct_a_setting(edit queue: Queue<Task>, now: Moment) {
   carry_out(edit queue, now + 100s)
 }
 
+// The worker's loop does read the clock, by which these made-up times are long past.
+fn send_in_batches(edit queue: Queue<Task>, now: Moment) {
+  Console.print("She sends three invitations, and a worker takes two at a time.")
+  for name in ["Bo", "Cy", "Di"] {
+    _ = queue.submit(Draft { payload: :send("Come, {name}") }, 0s, now)
+  }
+
+  worker.run_due(
+    edit queue,
+    2,
+    _ => Console.print("  Saved"),
+    task => {
+      Console.print("  Done: {describe(task)}")
+      :done
+    },
+  )
+}
+
 fn main() {
   var queue = Queue<Task>.new()
   start = Moment.epoch()
@@ -105,4 +124,5 @@ fn main() {
   empty_the_trash(edit queue, start + 1h)
   change_a_setting(edit queue, start + 4h)
   correct_a_setting(edit queue, start + 5h)
+  send_in_batches(edit queue, start + 6h)
 }

@@ -20,6 +20,14 @@ const story = """
   She sets a timeout, and corrects it with a change that has a shorter delay.
     Replaced: set the timeout to 60
     Done: set the timeout to 30
+  She sends three invitations, and a worker takes two at a time.
+    Saved
+    Done: send "Come, Bo"
+    Done: send "Come, Cy"
+    Saved
+    Saved
+    Done: send "Come, Di"
+    Saved
   """
 
 test "the demo tells its story" {
