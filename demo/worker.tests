@@ -91,6 +91,30 @@ test "work that fails pauses its action and holds its dependents, but not the re
     and queue.get(Id(2))?.attempt_count() == 0
 }
 
+test "work that always fails is paused for a minute longer each time, and stalled the fifth" {
+  var queue = due(1)
+  for pause in [60s, 120s, 180s, 240s] {
+    run_due(edit queue, 1, _ => {}, _ => :failed("busy"))
+    expect queue.get(Id(1))?.pause_ends() == Clock.now() + pause and queue.stalled() == []
+    queue.resume(Id(1))
+  }
+
+  run_due(edit queue, 1, _ => {}, _ => :failed("busy"))
+  expect queue.stalled() == [Id(1)]
+}
+
+test "if the save after a batch fails, its work is done, and the last good save has it running" {
+  var queue = due(3), done = List<Int>(), stored = List<Saved<Int>>()
+  expect run_due(
+    edit queue,
+    2,
+    saved => if stored.is_empty() { stored.push(saved) } else { fail DiskFull {} },
+    number => succeed(edit done, number),
+  ) fails DiskFull {}
+  expect done == [1, 2] and queue.running() == [] and queue.waiting() == [Id(3)]
+  expect Queue.restore(stored[0]).running() == [Id(1), Id(2)]
+}
+
 test "a start that's refused partway through a batch strands none of it" {
   // Action 2 has had its last attempt, and its turn comes after action 1's.
   var queue = due(2), done = List<Int>()

@@ -67,6 +67,14 @@ test "a replacement goes by the edited drafts, and lists actions in the order of
   expect queue.waiting() == [Id(3), Id(4)]
 }
 
+test "a preview lists the nearest first, and a replacement lists the same in order of submission" {
+  var queue = queue_of([on(["a"]), on(["b"], [1]), on(["c"], [2]), on(["d"], [1])], 10s)
+  preview = queue.preview_cancel(Id(1))
+  expect preview.actions == [Id(1), Id(2), Id(4), Id(3)]
+  expect preview.subjects == ["a", "b", "d", "c"]
+  expect outcome(queue.submit_replacing(on(["a"]), 0s, at(0s))) == (5, [1, 2, 3, 4])
+}
+
 test "paused, stalled, approved, held and matured actions are replaced, and pass nothing on" {
   var queue = queue_of([on(["s"]), on(["s"])], 0s)
   _ = queue.submit(on(["s"]), 100s, at(0s), ["ann"])

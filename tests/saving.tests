@@ -1,8 +1,8 @@
 import bytes { Bytes }
 import codec
-import grace { Damaged, Draft, Id, Queue, Saved }
+import grace { Altered, Damaged, Draft, Id, Miscounted, Queue, Saved, Upcoming }
 import json { Json }
-import ./helpers { add, at, from_hex, released, unchecked }
+import ./helpers { Route, add, at, carried, from_hex, released, unchecked }
 
 fn from_json(text: Str) -> Queue<Text> { Queue.restore(json.decode<Saved<Text>>(text)) }
 
@@ -79,6 +79,50 @@ test "a restored queue carries on where it was saved" {
   expect queue.withdraw_objection(Id(4), "bo", 0)
   expect released(edit queue, 2s) == ["backup", "purge"]
   expect add(edit queue, "next", 1s) == Id(5)
+}
+
+test "a restored queue knows its stalls, running actions, subjects, approvers and links" {
+  var queue = Queue<Text>.new()
+  draft = Draft<Text> { payload: "backup", subjects: ["disk"] }
+  backup = queue.submit(draft, 0s, at(0s))
+  purge =
+    queue.submit(Draft { ..draft, payload: "purge", relies_on: [backup] }, 100s, at(0s), ["ann"])
+  send = add(edit queue, "send", 0s)
+  for _ in 0..2 { _ = queue.start(at(0s)) }
+  queue.report_failed(backup, 1, "disk full", at(0s))
+  queue.approve(purge, "ann", 1, at(0s))
+
+  queue = Queue.restore(carried(queue.save(), each(Route.all)))
+  expect queue.stalled() == [backup] and queue.running() == [send]
+  expect queue.affecting("disk") == [backup, purge]
+
+  queue.revise(backup, Draft { ..draft, payload: "new backup" }, at(5s))
+  expect queue.get(purge) is some(action) and action.revision == 2 and action.approvals.is_empty()
+  expect queue.upcoming() is none
+
+  queue.resume(backup)
+  expect released(edit queue, 5s) == ["new backup"]
+  expect queue.upcoming() == Upcoming { id: purge, at: at(100s) }
+}
+
+test "a save with several faults is refused for the one that's checked first" {
+  var queue = Queue<Text>.new()
+  _ = add(edit queue, "purge", 10s, [add(edit queue, "backup", 10s)])
+  _ = queue.cancel(add(edit queue, "post", 10s))
+
+  var text = json.encode(queue.save()).replace(`[]},"revision":1`, `[]},"revision":2`)
+  expect from_json(text) fails Altered(why)
+    and "{why}" == "the saved queue doesn't match its checksum"
+
+  text = text.replace(`"canceled":[3]`, `"canceled":[]`)
+  expect from_json(text) fails Miscounted(why)
+    and "{why}" == "the saved queue's actions don't add up, so some may be missing"
+
+  text = text.replace(`"relies_on":[1]`, `"relies_on":[2]`)
+  expect from_json(text) fails Damaged(why) and "{why}" == "the saved queue is damaged at action 2"
+
+  text = text.replace(`"canceled":[]`, `"canceled":[9]`)
+  expect from_json(text) fails Damaged { id } and id == Id(9)
 }
 
 test "a save whose actions don't fit together is refused" {
