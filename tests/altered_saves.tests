@@ -4,7 +4,7 @@ import bytes { Anywhere, Bytes }
 import grace { Action, Altered, Id, Queue, Saved }
 import json { Json, Tree }
 import random
-import ./helpers { Route, add, carried, from_hex, released }
+import ./helpers { Route, add, carried, from_hex, load, patched, released }
 import ./model { some_queue }
 
 // One action has been released. A purge waits for a backup, and a payment for Bo.
@@ -17,12 +17,6 @@ fn held_back() -> Queue<Text> {
   queue
 }
 
-fn load_with(saved: Saved<Text>, good: Str, bad: Str) -> Queue<Text> {
-  text = json.encode(saved)
-  expect text.count(good) == 1
-  Queue.restore(json.decode_saved<Saved<Text>>(text.replace(good, bad)))
-}
-
 test "a save is refused if one wrong value would let an action go" {
   (good, bad) = each(
     (`"bo":"wait"`, ""),
@@ -32,12 +26,12 @@ test "a save is refused if one wrong value would let an action go" {
     (`T01:00:00`, `T00:00:00`),
   )
 
-  expect load_with(held_back().save(), good, bad) fails Altered {}
+  expect load(patched(json.encode(held_back().save()), good, bad)) fails Altered {}
 }
 
 test "a save loads with only a payload changed, and holds back all that it did" {
   payload = each("backup", "another backup")
-  var queue = load_with(held_back().save(), "backup", payload)
+  var queue = load(patched(json.encode(held_back().save()), "backup", payload))
   expect queue.get(Id(2))?.draft.payload == payload and released(edit queue, 0s) == []
 }
 
@@ -68,7 +62,7 @@ test "an earlier version's save loads, and is checked once it has been saved aga
 
   saved = carried(queue.save(), each(Route.all))
   expect Queue.restore(saved).save() == saved
-  expect load_with(saved, `"relies_on":[2]`, `"relies_on":[]`) fails Altered {}
+  expect load(patched(json.encode(saved), `"relies_on":[2]`, `"relies_on":[]`)) fails Altered {}
 }
 
 test "a save that still gives the same queue loads, as when a database has sorted it" (seed: u32) {

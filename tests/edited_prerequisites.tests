@@ -1,8 +1,8 @@
 // What an edit does to the actions that rely on the edited one.
 
-import grace { Action, Draft, Id, Queue, Saved, Upcoming }
+import grace { Action, Draft, Id, Queue, Upcoming }
 import json
-import ./helpers { add, at, released, unchecked }
+import ./helpers { add, at, load, patched, released, unchecked }
 
 fn add_for_ann(edit queue: Queue<Text>, payload: Str, delay: Duration, relies_on: [Id] = []) -> Id {
   queue.submit(Draft { payload, relies_on }, delay, at(0s), approvers: ["ann"])
@@ -70,13 +70,8 @@ test "an edit keeps the approvals of what it relies on, and of unrelated actions
   expect released(edit queue, 2s) == ["backup", "send"]
 }
 
-// Restores a queue from a save in which its second action, which relies on the first, has this
-// revision.
-fn with_second_at(queue: Queue<Text>, revision: Size) -> Queue<Text> {
-  head = `"relies_on":[1]},"revision":`
-  text = json.encode(unchecked(queue.save())).replace("{head}1", "{head}{revision}")
-  Queue.restore(json.decode_saved<Saved<Text>>(text))
-}
+// What a save says of the revision of the action that relies on action 1.
+fn second_revision(revision: Size) -> Text { `"relies_on":[1]},"revision":` + "{revision}" }
 
 // Action 1 is a backup, and action 2 is a purge that relies on it and is approved at this revision.
 fn approved_purge(revision: Size) -> Queue<Text> {
@@ -84,7 +79,8 @@ fn approved_purge(revision: Size) -> Queue<Text> {
   backup = add(edit queue, "backup", 10s)
   purge = add_for_ann(edit queue, "purge", 1000s, [backup])
   queue.approve(purge, "ann", 1, at(1s))
-  with_second_at(queue, revision)
+  text = json.encode(unchecked(queue.save()))
+  load(patched(text, second_revision(1), second_revision(revision)))
 }
 
 test "an edit that's refused as circular keeps its dependents' approvals" {
@@ -114,7 +110,8 @@ test "a dependent with no approvers needs no revision left" {
   backup = add(edit queue, "backup", 10s)
   verify = add(edit queue, "verify", 0s, [backup])
   purge = add_for_ann(edit queue, "purge", 1000s, [verify])
-  queue = with_second_at(queue, Size.largest())
+  text = json.encode(unchecked(queue.save()))
+  queue = load(patched(text, second_revision(1), second_revision(Size.largest())))
   queue.revise(backup, Draft { payload: "new backup" }, at(2s))
   expect shown(queue, verify).revision == Size.largest() and shown(queue, purge).revision == 2
 }

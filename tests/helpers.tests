@@ -1,7 +1,7 @@
-import bytes
+import bytes { Anywhere, Bytes }
 import codec
 import grace { Draft, Id, Queue, Saved }
-import json
+import json { Json }
 
 // The moment that's this long after a test's start.
 pub fn at(elapsed: Duration) -> Moment { Moment.epoch() + elapsed }
@@ -16,14 +16,29 @@ pub fn released(edit queue: Queue<Text>, elapsed: Duration) -> List<Text> {
   queue.release(at(elapsed)).map(action => action.draft.payload)
 }
 
+// The ways for a save to get from one run of a program to the next.
 pub type Route = direct | json | bytes
 
-pub fn carried(saved: Saved<Text>, route: Route) -> Saved<Text> {
+pub fn carried<T: Json + Bytes<Anywhere> + Copy + Owned>(
+  saved: Saved<T>,
+  route: Route,
+) -> Saved<T> {
   match route {
     :direct => saved
-    :json => json.decode_saved<Saved<Text>>(json.encode(saved))
-    :bytes => bytes.try_decode<Saved<Text>>(bytes.encode(saved)) else panic("it was just written")
+    :json => json.decode_saved<Saved<T>>(json.encode(saved)) catch error { panic("{error}") }
+    :bytes => bytes.try_decode<Saved<T>>(bytes.encode(saved)) else panic("it was just written")
   }
+}
+
+// Restores a queue from JSON. It's read in the lax way, which skips a name that it doesn't know, so
+// a test that renames a field shows that the field is missed, and not just that the name is
+// strange.
+pub fn load(text: Str) -> Queue<Text> { Queue.restore(json.decode<Saved<Text>>(text)) }
+
+// Changes one place in a save's text.
+pub fn patched(text: Str, good: Str, bad: Str) -> Text {
+  expect text.count(good) == 1
+  text.replace(good, bad)
 }
 
 pub fn from_hex(hex: Str) -> Saved<Text> {

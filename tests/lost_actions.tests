@@ -1,10 +1,8 @@
 // Saves that have lost a waiting action or a canceled id.
 
-import bytes
-import codec
 import grace { Id, Miscounted, Queue, Saved, Started }
 import json
-import ./helpers { Route, add, at, carried, released, without }
+import ./helpers { Route, add, at, carried, from_hex, released, without }
 
 fn held_backup() -> Queue<Text> {
   var queue = Queue<Text>.new()
@@ -51,11 +49,7 @@ const earlier_hex = "83742572e8f6fa4103a209a001fa3004579e5dd85df9b28eb909bfa3e7e
   + "4570757267654101601a8096980260011a8096986004"
 
 test "an earlier version's save loads, and can be checked once it has been saved again" {
-  earlier = each(
-    json.decode_saved<Saved<Text>>(earlier_json),
-    bytes.try_decode<Saved<Text>>(codec.from_hex(earlier_hex) else panic("it's hex"))
-      else panic("an earlier save can't be read"),
-  )
+  earlier = each(json.decode_saved<Saved<Text>>(earlier_json), from_hex(earlier_hex))
 
   queue = Queue.restore(earlier)
   check_held_backup(queue)
@@ -74,11 +68,7 @@ const counted_json = earlier_json.replace(`"canceled":[3]`, `"canceled":[3],"rel
 const counted_hex = earlier_hex.replace("83742572e8f6fa4103", "847425fab272e8f6fa410301")
 
 test "a save from before there were attempts loads with none, and is still checked" {
-  earlier = each(
-    json.decode_saved<Saved<Text>>(counted_json),
-    bytes.try_decode<Saved<Text>>(codec.from_hex(counted_hex) else panic("it's hex"))
-      else panic("an earlier save can't be read"),
-  )
+  earlier = each(json.decode_saved<Saved<Text>>(counted_json), from_hex(counted_hex))
 
   var queue = Queue.restore(earlier)
   check_held_backup(queue)

@@ -1,11 +1,9 @@
 // Compares a Queue with a slow model that's written from SPEC.md and NOTES.md, and shares none of
 // its code.
 
-import bytes
 import grace { Draft, Id, Miscounted, Queue, Refusal, Saved, Started, Status, Upcoming }
-import json
 import random
-import ./helpers { at }
+import ./helpers { Route, at, carried }
 
 data Entry {
   id: Id,
@@ -139,9 +137,7 @@ type Step =
   | report_done(Id, attempt: Int)
   | report_failed(Id, attempt: Int, reason: Text, pause: Duration?)
   | resume(Id)
-  | restart(Format)
-
-type Format = json | bytes
+  | restart(Route)
 
 // Takes a step, and returns the actions that it made, changed, canceled, started or released.
 fn Model.apply(edit self, step: Step, now: Moment) -> List<Id> {
@@ -252,15 +248,6 @@ fn Model.apply(edit self, step: Step, now: Moment) -> List<Id> {
   []
 }
 
-fn restarted(queue: Queue<Int>, format: Format) -> Queue<Int> {
-  saved = match format {
-    :json => json.try_decode<Saved<Int>>(json.encode(queue.save()))
-    :bytes => bytes.try_decode<Saved<Int>>(bytes.encode(queue.save()))
-  }
-
-  Queue.restore(saved else panic("a save can't be read")) catch damaged { panic("{damaged}") }
-}
-
 // Returns the ids of actions that the queue has handed back, which have to be the latest versions.
 fn checked_ids(actions: [grace.Action<Int>], model: Model) -> List<Id> {
   for action in actions { expect action.draft == model.entry(action.id).draft }
@@ -321,7 +308,9 @@ fn apply(edit queue: Queue<Int>, model: Model, step: Step, now: Moment) -> List<
     :report_done(id, attempt) => return checked_ids([queue.report_done(id, attempt)], model)
     :report_failed(id, attempt, why, pause) => queue.report_failed(id, attempt, why, now, pause)
     :resume(id) => queue.resume(id)
-    :restart(format) => queue = restarted(queue, format)
+    :restart(route) => {
+      queue = Queue.restore(carried(queue.save(), route)) catch damaged { panic("{damaged}") }
+    }
   }
 
   []

@@ -4,7 +4,7 @@ import bytes
 import codec
 import grace { Damaged, Id, Miscounted, Queue, Saved, Started, Upcoming }
 import json
-import ./helpers { Route, add, at, carried, from_hex, unchecked, without }
+import ./helpers { Route, add, at, carried, from_hex, load, patched, unchecked, without }
 
 fn mid_work() -> Saved<Text> {
   var queue = Queue<Text>.new()
@@ -62,10 +62,6 @@ expect codec.hex(bytes.encode(mid_work())) == current_hex
 expect json.decode_saved<Saved<Text>>(saved_json) == unchecked(mid_work())
 expect from_hex(saved_hex) == unchecked(mid_work())
 
-fn load_with(good: Str, bad: Str) -> Queue<Text> {
-  Queue.restore(json.decode<Saved<Text>>(saved_json.replace(good, bad)))
-}
-
 test "neither a restart nor time ends an attempt or a stall" {
   var queue = Queue.restore(carried(mid_work(), each(Route.all)))
   expect queue.save() == mid_work()
@@ -94,12 +90,13 @@ test "a running action can't be loaded under an objection, or ahead of one that 
     (`"backup","subjects":[],"relies_on":[]`, `"backup","subjects":[],"relies_on":[2]`),
   )
 
-  expect load_with(good, bad) fails Damaged { id } and id == Id(1)
+  expect load(patched(saved_json, good, bad)) fails Damaged { id } and id == Id(1)
 }
 
 test "a save that has lost an action's attempts, or its count of those, is refused" {
-  expect load_with(each(running, paused, stalled, `,"started":3`), "") fails Miscounted {}
-  expect load_with(`"attempts":`, `"lost":`) fails Miscounted {}
+  lost = each(running, paused, stalled, `,"started":3`)
+  expect load(patched(saved_json, lost, "")) fails Miscounted {}
+  expect load(saved_json.replace(`"attempts":`, `"lost":`)) fails Miscounted {}
 }
 
 test "a save that has lost an action's attempts is refused in bytes too" {
@@ -113,8 +110,8 @@ test "a save that has lost an action's attempts is refused in bytes too" {
 
 test "attempts that have lost a field, or that don't count from 1, can't be read" {
   name = each("count", "latest_began", "latest_failure", "state", "paused")
-  expect load_with("\"{name}\":", `"lost":`) fails json.Error { .. }
-  expect load_with(`"count":1`, `"count":0`) fails json.Error { .. }
+  expect load(saved_json.replace("\"{name}\":", `"lost":`)) fails json.Error { .. }
+  expect load(saved_json.replace(`"count":1`, `"count":0`)) fails json.Error { .. }
 }
 
 test "any reason, time and pause can be saved" (reason: Text, now: Moment, pause: Duration) {

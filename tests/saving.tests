@@ -2,9 +2,7 @@ import bytes { Bytes }
 import codec
 import grace { Altered, Damaged, Draft, Id, Miscounted, Queue, Saved, Upcoming }
 import json { Json }
-import ./helpers { Route, add, at, carried, from_hex, released, unchecked }
-
-fn from_json(text: Str) -> Queue<Text> { Queue.restore(json.decode<Saved<Text>>(text)) }
+import ./helpers { Route, add, at, carried, from_hex, load, patched, released, unchecked }
 
 // An earlier version wrote this, with no count of releases. Later ones have to go on reading it.
 const saved_json = `{"submitted":4,"waiting":[`
@@ -71,7 +69,7 @@ test "an earlier version's save is read with all that it says, and no more" {
 }
 
 test "a restored queue carries on where it was saved" {
-  var queue = from_json(each(saved_json, counted_json))
+  var queue = load(each(saved_json, counted_json))
   expect queue.status(Id(1)) == :released and queue.status(Id(2)) == :canceled
   expect queue.affecting("trash") == [Id(3)]
   expect queue.preview_cancel(Id(4)).actions == [Id(4), Id(3)]
@@ -110,19 +108,18 @@ test "a save with several faults is refused for the one that's checked first" {
   _ = add(edit queue, "purge", 10s, [add(edit queue, "backup", 10s)])
   _ = queue.cancel(add(edit queue, "post", 10s))
 
-  var text = json.encode(queue.save()).replace(`[]},"revision":1`, `[]},"revision":2`)
-  expect from_json(text) fails Altered(why)
-    and "{why}" == "the saved queue doesn't match its checksum"
+  var text = patched(json.encode(queue.save()), `[]},"revision":1`, `[]},"revision":2`)
+  expect load(text) fails Altered(why) and "{why}" == "the saved queue doesn't match its checksum"
 
-  text = text.replace(`"canceled":[3]`, `"canceled":[]`)
-  expect from_json(text) fails Miscounted(why)
+  text = patched(text, `"canceled":[3]`, `"canceled":[]`)
+  expect load(text) fails Miscounted(why)
     and "{why}" == "the saved queue's actions don't add up, so some may be missing"
 
-  text = text.replace(`"relies_on":[1]`, `"relies_on":[2]`)
-  expect from_json(text) fails Damaged(why) and "{why}" == "the saved queue is damaged at action 2"
+  text = patched(text, `"relies_on":[1]`, `"relies_on":[2]`)
+  expect load(text) fails Damaged(why) and "{why}" == "the saved queue is damaged at action 2"
 
-  text = text.replace(`"canceled":[]`, `"canceled":[9]`)
-  expect from_json(text) fails Damaged { id } and id == Id(9)
+  text = patched(text, `"canceled":[]`, `"canceled":[9]`)
+  expect load(text) fails Damaged { id } and id == Id(9)
 }
 
 test "a save whose actions don't fit together is refused" {
@@ -140,7 +137,7 @@ test "a save whose actions don't fit together is refused" {
   )
 
   text = each(saved_json, counted_json, current_json)
-  expect from_json(text.replace(good, bad)) fails Damaged { id } and id == Id(blamed)
+  expect load(patched(text, good, bad)) fails Damaged { id } and id == Id(blamed)
 }
 
 test "of all the ways to link three actions, a save is refused for just those with a cycle" {
@@ -151,7 +148,7 @@ test "of all the ways to link three actions, a save is refused for just those wi
     var text = json.encode(unchecked(queue.save()))
     for index, relies_on in links {
       head = "\"{index}\",\"subjects\":[],\"relies_on\":"
-      text = text.replace("{head}[]", head + json.encode(relies_on.map(id => Int(id))))
+      text = patched(text, "{head}[]", head + json.encode(relies_on.map(id => Int(id))))
     }
 
     on_cycle = ids.filter(id => {
@@ -161,10 +158,10 @@ test "of all the ways to link three actions, a save is refused for just those wi
     })
 
     if on_cycle == [] {
-      var restored = from_json(text)
+      var restored = load(text)
       expect released(edit restored, 0s).size == 3
     } else {
-      expect from_json(text) fails Damaged { id } and on_cycle.has(id)
+      expect load(text) fails Damaged { id } and on_cycle.has(id)
     }
   }
 }
@@ -178,13 +175,11 @@ test "a saved action can't go early on approvals that it doesn't have" {
     (`"delay":3600`, `"delay":-1`),
   )
 
-  expect from_json(saved_json.replace(good, bad)) fails json.Error { .. }
+  expect load(patched(saved_json, good, bad)) fails json.Error { .. }
 }
 
 test "a saved action that has lost its objections is refused" {
-  expect from_json(saved_json.replace(`"objections":{"bo":"wrong disk"},`, "")) fails json.Error {
-    ..,
-  }
+  expect load(patched(saved_json, `"objections":{"bo":"wrong disk"},`, "")) fails json.Error { .. }
 }
 
 // The names come from the text, so that a field which is added later is tried too.
@@ -198,7 +193,7 @@ test "a save that has lost any field but its count is refused" {
   expect names.has("relies_on") and names.has("subjects") and names.has("canceled")
   text = each(saved_json, counted_json)
   for name in names {
-    expect from_json(text.replace("\"{name}\":", `"lost":`)) fails json.Error { .. }
+    expect load(text.replace("\"{name}\":", `"lost":`)) fails json.Error { .. }
   }
 }
 
@@ -206,8 +201,8 @@ test "a purge can't get ahead of its backup by losing what it relies on" {
   var queue = Queue<Text>.new()
   _ = add(edit queue, "purge", 0s, [add(edit queue, "backup", 1h)])
   left = each("", `,"relies_on":null`, `,"relies_on":[1],"relies_on":[]`)
-  text = json.encode(queue.save()).replace(`,"relies_on":[1]`, left)
-  expect from_json(text) fails json.Error { .. }
+  text = patched(json.encode(queue.save()), `,"relies_on":[1]`, left)
+  expect load(text) fails json.Error { .. }
 }
 
 data Purge is Json { folder: Text }
@@ -237,10 +232,10 @@ test "a draft that has lost a field is refused in bytes too" {
 
 test "a queue that gives out its last id refuses more, and carries on" {
   last = Size.largest()
-  var queue = from_json(saved_json.replace(`"submitted":4`, "\"submitted\":{last - 1}"))
+  var queue = load(patched(saved_json, `"submitted":4`, "\"submitted\":{last - 1}"))
   expect add(edit queue, "last", 0s) == Id(last)
 
-  queue = from_json(json.encode(queue.save()))
+  queue = load(json.encode(queue.save()))
   before = queue.save()
   expect add(edit queue, "one too many", 0s) fails :out_of_numbers
   expect queue.save() == before and released(edit queue, 0s) == ["last"]
@@ -248,10 +243,10 @@ test "a queue that gives out its last id refuses more, and carries on" {
 
 test "an action at its last revision refuses an edit, and can still go" {
   last = Size.largest()
-  var queue = from_json(saved_json.replace(`"revision":2`, "\"revision\":{last - 1}"))
+  var queue = load(patched(saved_json, `"revision":2`, "\"revision\":{last - 1}"))
   queue.revise(Id(3), Draft { payload: "last", subjects: ["inbox"] }, at(0s), may_drop: true)
 
-  queue = from_json(json.encode(queue.save()))
+  queue = load(json.encode(queue.save()))
   before = queue.save()
   expect queue.revise(Id(3), Draft { payload: "one too many" }, at(0s)) fails :out_of_numbers
   expect queue.save() == before and queue.affecting("inbox") == [Id(3)]
@@ -262,10 +257,10 @@ test "an action at its last revision refuses an edit, and can still go" {
 test "an action that has had its last objection refuses another, and can still go" {
   last = Size.largest()
   var queue =
-    from_json(saved_json.replace(`"delay":1.5`, "\"delay\":1.5,\"objection_count\":{last - 1}"))
+    load(patched(saved_json, `"delay":1.5`, "\"delay\":1.5,\"objection_count\":{last - 1}"))
   expect queue.object(Id(4), "bo", "last") == last
 
-  queue = from_json(json.encode(queue.save()))
+  queue = load(json.encode(queue.save()))
   before = queue.save()
   expect queue.object(Id(4), each("bo", "cy"), "one too many") fails :out_of_numbers
   expect queue.save() == before and queue.withdraw_objection(Id(4), "bo", last)
@@ -278,12 +273,11 @@ test "an action that has had its last attempt refuses a start, and can still be 
   id = add(edit queue, "send", 0s)
   _ = queue.start(at(0s))
   queue.report_failed(id, 1, "busy", at(0s), 0s)
-  queue =
-    from_json(json.encode(unchecked(queue.save())).replace(`"count":1`, "\"count\":{last - 1}"))
+  queue = load(patched(json.encode(unchecked(queue.save())), `"count":1`, "\"count\":{last - 1}"))
   expect queue.start(at(0s))?.attempt == last
   queue.report_failed(id, last, "busy", at(0s), 0s)
 
-  queue = from_json(json.encode(queue.save()))
+  queue = load(json.encode(queue.save()))
   before = queue.save()
   expect queue.start(at(0s)) fails :out_of_attempts(blamed) and blamed == id
   expect queue.save() == before and released(edit queue, 0s) == ["send"]
