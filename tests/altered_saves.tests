@@ -4,18 +4,9 @@ import bytes { Anywhere, Bytes }
 import grace { Action, Altered, Id, Queue, Saved }
 import json { Json, Tree }
 import random
-import ./helpers { Route, add, carried, from_hex, load, patched, released }
+import ./helpers { load, patched, released }
 import ./model { some_queue }
-
-// One action has been released. A purge waits for a backup, and a payment for Bo.
-fn held_back() -> Queue<Text> {
-  var queue = Queue<Text>.new()
-  _ = add(edit queue, "send", 0s)
-  _ = add(edit queue, "purge", 0s, [add(edit queue, "backup", 1h)])
-  _ = queue.object(add(edit queue, "pay", 0s), "bo", "wait")
-  expect released(edit queue, 0s) == ["send"]
-  queue
-}
+import ./save_formats { held_payment }
 
 test "a save is refused if one wrong value would let an action go" {
   (good, bad) = each(
@@ -26,43 +17,13 @@ test "a save is refused if one wrong value would let an action go" {
     (`T01:00:00`, `T00:00:00`),
   )
 
-  expect load(patched(json.encode(held_back().save()), good, bad)) fails Altered {}
+  expect load(patched(json.encode(held_payment().save()), good, bad)) fails Altered {}
 }
 
 test "a save loads with only a payload changed, and holds back all that it did" {
   payload = each("backup", "another backup")
-  var queue = load(patched(json.encode(held_back().save()), "backup", payload))
+  var queue = load(patched(json.encode(held_payment().save()), "backup", payload))
   expect queue.get(Id(2))?.draft.payload == payload and released(edit queue, 0s) == []
-}
-
-// That queue, as it was written before there were checksums or objection numbers.
-const earlier_json = `{"submitted":4,"waiting":[`
-  + `{"id":2,"draft":{"payload":"backup","subjects":[],"relies_on":[]},"revision":1,"delay":3600,`
-  + `"approvers":[],"period_ends":"1970-01-01T01:00:00.000Z","objections":{},"approvals":[]},`
-  + `{"id":3,"draft":{"payload":"purge","subjects":[],"relies_on":[2]},"revision":1,"delay":0,`
-  + `"approvers":[],"period_ends":"1970-01-01T00:00:00.000Z","objections":{},"approvals":[]},`
-  + `{"id":4,"draft":{"payload":"pay","subjects":[],"relies_on":[]},"revision":1,"delay":0,`
-  + `"approvers":[],"period_ends":"1970-01-01T00:00:00.000Z","objections":{"bo":"wait"},`
-  + `"approvals":[]}],"canceled":[],"released":1}`
-
-const earlier_hex = "857425fab2c7db72e8f6fa400100a30aa001731bfa3004579e5dd85df9b28eb909bfa3e7e0e083"
-  + "d02caa440d4c60466261636b757040601b00a493d60260011b00a493d660e0e083d02caa440d4c6045707572"
-  + "6765410260000360010060e0e083d02caa440d4c6043706179406000046242626f447761697401006004"
-
-test "an earlier version's save loads, and is checked once it has been saved again" {
-  var queue =
-    Queue.restore(each(json.decode_saved<Saved<Text>>(earlier_json), from_hex(earlier_hex)))
-  expect queue.status(Id(1)) == :released and queue.waiting() == [Id(2), Id(3), Id(4)]
-  expect queue.get(Id(4))?.objection_number("bo") == 0
-  if each(false, true) {
-    queue = Queue.restore(carried(queue.save(), each(Route.all)))
-  }
-
-  expect queue.object(Id(4), "cy", "wait") == 1 and queue.withdraw_objection(Id(4), "bo", 0)
-
-  saved = carried(queue.save(), each(Route.all))
-  expect Queue.restore(saved).save() == saved
-  expect load(patched(json.encode(saved), `"relies_on":[2]`, `"relies_on":[]`)) fails Altered {}
 }
 
 test "a save that still gives the same queue loads, as when a database has sorted it" (seed: u32) {
@@ -137,7 +98,9 @@ fn check_bits<T: Json + Bytes<Anywhere> + Copy + Owned>(queue: Queue<T>, is_trie
   }
 }
 
-test "no one-bit change to that save loads as another queue" { check_bits(held_back(), () => true) }
+test "no one-bit change to that save loads as another queue" {
+  check_bits(held_payment(), () => true)
+}
 
 test "a one-bit change to any save never loads as another queue" (seed: u32) {
   var rng = random.new(seed)

@@ -1,5 +1,4 @@
 import bytes { Anywhere, Bytes }
-import codec
 import grace { Draft, Id, Queue, Saved }
 import json { Json }
 
@@ -39,11 +38,6 @@ pub fn load(text: Str) -> Queue<Text> { Queue.restore(json.decode<Saved<Text>>(t
 pub fn patched(text: Str, good: Str, bad: Str) -> Text {
   expect text.count(good) == 1
   text.replace(good, bad)
-}
-
-pub fn from_hex(hex: Str) -> Saved<Text> {
-  bytes.try_decode<Saved<Text>>(codec.from_hex(hex) else panic("it's hex"))
-    else panic("the save can't be read")
 }
 
 // A save without its checksum, as earlier versions wrote. Only that kind loads once it's changed.
