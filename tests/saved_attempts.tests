@@ -3,7 +3,7 @@
 import bytes
 import grace { Damaged, Id, Miscounted, Queue, Saved, Started, Upcoming }
 import json
-import ./helpers { Route, at, carried, load, patched, without }
+import ./helpers { Route, add, at, carried, load, patched, unchecked, without }
 import ./pinned { mid_work_v3 }
 import ./save_formats { mid_work }
 
@@ -38,13 +38,26 @@ test "a save that has lost a running action is refused, even without its count o
   expect Queue.restore(carried(saved, each(Route.all))) fails Miscounted {}
 }
 
-test "a running action can't be loaded under an objection, or ahead of one that failed" {
+test "a save is refused if a running action has an objection, or relies on an unreleased one" {
+  var queue = Queue<Text>.new()
+  backup = add(edit queue, "backup", 0s, [add(edit queue, "released", 0s)])
+  also_running = add(edit queue, "also running", 1s)
+  _ = add(edit queue, "never started", 1h)
+  failed = add(edit queue, "failed", 1s)
+  _ = queue.release_next(at(0s))
+  for _ in 0..3 { _ = queue.start(at(1s)) }
+  queue.report_failed(failed, 1, "busy", at(1s), 60s)
+  saved = each(queue.save(), unchecked(queue.save()))
+  expect Queue.restore(saved).running() == [backup, also_running]
+
   (good, bad) = each(
-    (`{},"approvals":[]` + running, `{"bo":"wait"},"approvals":[]` + running),
-    (`"backup","subjects":[],"relies_on":[]`, `"backup","subjects":[],"relies_on":[2]`),
+    (`00:00:00.000Z","objections":{}`, `00:00:00.000Z","objections":{"bo":"wait"}`),
+    (`"relies_on":[1]`, `"relies_on":[1,3]`),
+    (`"relies_on":[1]`, `"relies_on":[1,4]`),
+    (`"relies_on":[1]`, `"relies_on":[5]`),
   )
 
-  expect load(patched(mid_work_v3.json, good, bad)) fails Damaged { id } and id == Id(1)
+  expect load(patched(json.encode(saved), good, bad)) fails Damaged { id } and id == backup
 }
 
 test "a save that has lost an action's attempts, or its count of those, is refused" {

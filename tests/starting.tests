@@ -1,7 +1,6 @@
 // Starting an action, and reporting that it's done.
 
-import grace { Damaged, Draft, Id, Queue, Refusal, Saved, Started, Upcoming }
-import json
+import grace { Draft, Id, Queue, Refusal, Started, Upcoming }
 import ./helpers { add, at, released }
 
 test "a running action holds its dependents until it's reported done" {
@@ -69,24 +68,4 @@ test "a payload that can't be copied is read while it runs, and handed over when
   expect queue.start(at(0s)) == Started { id, attempt: 1 }
   expect queue.get(id)?.draft.payload.number == 7
   expect queue.report_done(id, 1).draft.payload.number == 7
-}
-
-test "a save is refused if a running action has an objection, or relies on an unreleased one" {
-  var queue = Queue<Text>.new()
-  send = add(edit queue, "send", 0s)
-  backup = add(edit queue, "backup", 0s, [send])
-  _ = add(edit queue, "also running", 1s)
-  _ = add(edit queue, "waiting", 1h)
-  _ = queue.release_next(at(0s))
-  for _ in 0..2 { _ = queue.start(at(1s)) }
-  expect Queue.restore(queue.save()).running() == [Id(2), Id(3)]
-
-  (good, bad) = each(
-    (`00:00:00.000Z","objections":{}`, `00:00:00.000Z","objections":{"bo":"wait"}`),
-    (`"relies_on":[1]`, `"relies_on":[1,3]`),
-    (`"relies_on":[1]`, `"relies_on":[1,4]`),
-  )
-
-  saved = json.decode_saved<Saved<Text>>(json.encode(queue.save()).replace(good, bad))
-  expect Queue.restore(saved) fails Damaged { id } and id == backup
 }
