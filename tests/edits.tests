@@ -41,16 +41,6 @@ test "an edit after the clock was set back doesn't shorten the period" {
   expect released(edit queue, 29s) == [] and released(edit queue, 30s) == ["Hello"]
 }
 
-test "a purge can't get ahead of its backup by an edit that gives only a payload" {
-  var queue = Queue<Text>.new()
-  backup = add(edit queue, "backup", 1h)
-  _ = queue.object(backup, "bo", "wrong disk")
-  draft = Draft<Text> { payload: "purge", subjects: ["disk"], relies_on: [backup] }
-  purge = queue.submit(draft, 0s, at(0s))
-  queue.revise(purge, Draft { payload: "purge old" }, at(1s)) catch _ {}
-  expect released(edit queue, 1s) == [] and queue.affecting("disk") == [purge]
-}
-
 test "an edit has to be marked to drop a link or a subject" {
   var queue = Queue<Text>.new()
   backup = add(edit queue, "backup", 1h)

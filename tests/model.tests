@@ -1,5 +1,5 @@
-// Compares a Queue with a slow model that's written from SPEC.md and NOTES.md, and shares none of
-// its code.
+// Compares a Queue with a slow model that's written from SPEC.md, README.md and NOTES.md, and
+// shares none of its code.
 
 import grace { Draft, Id, Miscounted, Queue, Refusal, Saved, Started, Status, Upcoming }
 import random
@@ -452,28 +452,30 @@ test "a queue agrees with the model after every step" (seed: u32) {
   expect queue.waiting() == []
 }
 
+// A queue partway through a random run, and the model that its steps are chosen by.
+type RandomRun { queue: Queue<Int> = Queue.new(), model: Model = Model {}, now: Moment = at(0s) }
+
+// Takes one step, and returns false if it's refused.
+fn RandomRun.advance(edit self, edit rng: random.Rng) -> Bool {
+  @now += some_tick(edit rng)
+  step = some_step(edit rng, @model)
+  _ = @model.apply(step, @now) catch _ { return false }
+  _ = apply(edit @queue, @model, step, @now)
+  true
+}
+
 // A queue that has been through a random run, for other tests to start from.
 pub fn some_queue(edit rng: random.Rng) -> Queue<Int> {
-  var queue = Queue<Int>.new(), model = Model {}, now = at(0s)
-  for _ in 0..rng.below(80) {
-    now += some_tick(edit rng)
-    step = some_step(edit rng, model)
-    _ = model.apply(step, now) catch _ { continue }
-    _ = apply(edit queue, model, step, now)
-  }
-
-  queue
+  var run = RandomRun {}
+  for _ in 0..rng.below(80) { _ = run.advance(edit rng) }
+  run.queue
 }
 
 test "a save loads only if it has lost nothing, and no action is blamed for a loss" (seed: u32) {
-  var rng = random.new(seed), queue = Queue<Int>.new(), model = Model {}, now = at(0s)
+  var rng = random.new(seed), run = RandomRun {}
   for _ in 0..60 {
-    now += some_tick(edit rng)
-    step = some_step(edit rng, model)
-    _ = model.apply(step, now) catch _ { continue }
-    _ = apply(edit queue, model, step, now)
-
-    whole = queue.save()
+    if not run.advance(edit rng) { continue }
+    whole = run.queue.save()
     one_in = 1 + rng.below(8)
     saved = Saved {
       ..whole,
