@@ -9,10 +9,10 @@ import ./action { Action, Draft, Id }
 import ./attempts { Attempts }
 
 // It has 52 bits, so that a program which reads JSON's numbers as floats doesn't round it.
-internal fn of_queue<T: Owned>(submitted: Size, waiting: [Action<T>], canceled: [Id]) -> Int {
+internal fn of_queue<T: Owned>(submitted: Size, unreleased: [Action<T>], canceled: [Id]) -> Int {
   parts = [
     of_int(submitted),
-    in_any_order(waiting.map(of_action)),
+    in_any_order(unreleased.map(of_action)),
     in_any_order(canceled.map(of_id)),
   ]
   Int(in_order(parts) >> 12)

@@ -177,7 +177,7 @@ pub fn Queue.submit(
       and added.is_just_submitted(old draft, delay, now, approvers)
   }
 
-  prerequisites = @unreleased(draft.relies_on)
+  prerequisites = @check_links(draft.relies_on)
   @add(Action.new(@next_id(), draft, delay, approvers, now), prerequisites)
 }
 
@@ -225,7 +225,7 @@ pub fn Queue.submit_replacing(
     }
   }
 
-  prerequisites = @unreleased(draft.relies_on)
+  prerequisites = @check_links(draft.relies_on)
   action = Action.new(@next_id(), draft, delay, approvers, now)
   replaced = @replaced_under(action.draft.subjects)
   if first_among(prerequisites, replaced) is some(other) { fail :relies_on_replaced(other) }
@@ -292,7 +292,7 @@ pub fn Queue.revise(edit self, id: Id, take draft: Draft<T>, now: Moment, may_dr
   }
 
   @check_waiting(id)
-  prerequisites = @unreleased(draft.relies_on)
+  prerequisites = @check_links(draft.relies_on)
   dependents = @dependents_with_approvers(id)
   if @known(id).revision == Size.largest() { fail :out_of_numbers }
   if dependents.any(other => @known(other).revision == Size.largest()) { fail :out_of_numbers }
@@ -862,8 +862,9 @@ fn first_among(ids: [Id], others: [Id]) -> Id? {
   ids.first_where(id => lookup.has(id))
 }
 
-// Checks that a draft may rely on these actions, and returns those that it has to wait for.
-fn Queue.unreleased(self, relies_on: [Id]) -> List<Id> fails Refusal {
+// Refuses a link to an unknown or canceled action. Returns the actions that a draft with these
+// links has to wait for.
+fn Queue.check_links(self, relies_on: [Id]) -> List<Id> fails Refusal {
   claim succeeds == @can_rely_on(relies_on)
   claim never fails :too_late(_)
   claim never fails :circular(_)

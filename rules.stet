@@ -281,40 +281,41 @@ pub spec fn Saved.lists_each_once(self) -> Bool {
   }
 }
 
-spec fn is_listed_as<T: Owned>(waiting: Map<Id, Action<T>>, list: [Action<T>]) -> Bool {
-  (every action in list { identical(waiting.get(action.id), some(action)) })
-    and every id, _ in waiting {
+spec fn is_listed_as<T: Owned>(unreleased: Map<Id, Action<T>>, list: [Action<T>]) -> Bool {
+  (every action in list { identical(unreleased.get(action.id), some(action)) })
+    and every id, _ in unreleased {
       any action in list { action.id == id }
     }
 }
 
 // Whether an action has no objection, and relies on none of these unreleased ones.
-spec fn is_unhindered<T: Owned>(waiting: Map<Id, Action<T>>, action: Action<T>) -> Bool {
-  action.objections.size == 0 and every other in action.draft.relies_on { not waiting.has(other) }
+spec fn is_unhindered<T: Owned>(unreleased: Map<Id, Action<T>>, action: Action<T>) -> Bool {
+  action.objections.size == 0
+    and every other in action.draft.relies_on { not unreleased.has(other) }
 }
 
 // What a schedule and the indexes should say about these actions, which are yet to be released.
 
-spec fn time_in<T: Owned>(waiting: Map<Id, Action<T>>, id: Id) -> Moment? {
-  (try waiting.get(id)).ready_at()
+spec fn time_in<T: Owned>(unreleased: Map<Id, Action<T>>, id: Id) -> Moment? {
+  (try unreleased.get(id)).ready_at()
 }
 
-spec fn waits_in<T: Owned>(waiting: Map<Id, Action<T>>, id: Id, other: Id) -> Bool {
-  waiting.get(id) is some(action) and action.draft.relies_on.has(other) and waiting.has(other)
+spec fn waits_in<T: Owned>(unreleased: Map<Id, Action<T>>, id: Id, other: Id) -> Bool {
+  unreleased.get(id) is some(action) and action.draft.relies_on.has(other) and unreleased.has(other)
 }
 
-spec fn has_approvers_in<T: Owned>(waiting: Map<Id, Action<T>>, id: Id) -> Bool {
-  waiting.get(id) is some(action) and action.approvers.size > 0
+spec fn has_approvers_in<T: Owned>(unreleased: Map<Id, Action<T>>, id: Id) -> Bool {
+  unreleased.get(id) is some(action) and action.approvers.size > 0
 }
 
-spec fn is_running_in<T: Owned>(waiting: Map<Id, Action<T>>, id: Id) -> Bool {
-  waiting.get(id) is some(action) and action.is_running()
+spec fn is_running_in<T: Owned>(unreleased: Map<Id, Action<T>>, id: Id) -> Bool {
+  unreleased.get(id) is some(action) and action.is_running()
 }
 
-spec fn is_stalled_in<T: Owned>(waiting: Map<Id, Action<T>>, id: Id) -> Bool {
-  waiting.get(id) is some(action) and action.is_stalled()
+spec fn is_stalled_in<T: Owned>(unreleased: Map<Id, Action<T>>, id: Id) -> Bool {
+  unreleased.get(id) is some(action) and action.is_stalled()
 }
 
-spec fn affects_in<T: Owned>(waiting: Map<Id, Action<T>>, id: Id, subject: Subject) -> Bool {
-  waiting.get(id) is some(action) and action.draft.subjects.has(subject)
+spec fn affects_in<T: Owned>(unreleased: Map<Id, Action<T>>, id: Id, subject: Subject) -> Bool {
+  unreleased.get(id) is some(action) and action.draft.subjects.has(subject)
 }

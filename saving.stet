@@ -54,21 +54,21 @@ pub fn Queue.save<T: Owned + Copy>(self) -> Saved<T> {
   claim result.checksum is not none and result.matches_checksum()
 
   ids = @actions.keys().sorted()
-  var waiting = List<Action<T>>()
+  var unreleased = List<Action<T>>()
   for done, id in ids {
-    invariant waiting.size == done
-    invariant every i, action in waiting { identical(@get(ids[i]), some(action)) }
+    invariant unreleased.size == done
+    invariant every i, action in unreleased { identical(@get(ids[i]), some(action)) }
 
-    waiting.push(@known(id))
+    unreleased.push(@known(id))
   }
 
-  prove every i, id in ids { waiting[i].id == id }
-  prove is_listed_as(@actions, waiting)
+  prove every i, id in ids { unreleased[i].id == id }
+  prove is_listed_as(@actions, unreleased)
   canceled = @canceled.keys()
-  released = @submitted - waiting.size - canceled.size
-  started = count_started(waiting)
-  checksum = checksums.of_queue(@submitted, waiting, canceled)
-  Saved { submitted: @submitted, waiting, canceled, released, started, checksum }
+  released = @submitted - unreleased.size - canceled.size
+  started = count_started(unreleased)
+  checksum = checksums.of_queue(@submitted, unreleased, canceled)
+  Saved { submitted: @submitted, waiting: unreleased, canceled, released, started, checksum }
 }
 
 // Fails if the saved actions don't fit together, as when two of them wait for each other, or if
@@ -100,26 +100,34 @@ pub fn Queue.restore<T: Owned + Copy>(saved: Saved<T>) -> Queue<T>
     if not 1 <= Int(id) <= submitted or not canceled.add(id) { fail Damaged { id } }
   }
 
-  var waiting = Map<Id, Action<T>>(), by_subject = Index<Subject>.new()
+  var unreleased = Map<Id, Action<T>>(), by_subject = Index<Subject>.new()
   var with_approvers = Set<Id>(), running_ids = Set<Id>(), stalled_ids = Set<Id>()
   for done, action in saved.waiting {
-    invariant is_listed_as(waiting, saved.waiting[..done])
-    invariant every id, kept in waiting { kept.id == id and is_live(id, submitted, canceled) }
-    invariant every _, kept in waiting {
-      every other in kept.draft.relies_on { is_live(other, submitted, canceled) }
+    invariant is_listed_as(unreleased, saved.waiting[..done])
+    invariant every id, kept in unreleased {
+      kept.id == id and is_given_and_not_canceled(id, submitted, canceled)
+    }
+
+    invariant every _, kept in unreleased {
+      every other in kept.draft.relies_on { is_given_and_not_canceled(other, submitted, canceled) }
     }
 
     invariant every subject: Subject, id: Id {
-      by_subject.has(subject, id) == affects_in(waiting, id, subject)
+      by_subject.has(subject, id) == affects_in(unreleased, id, subject)
     }
 
-    invariant every id: Id { with_approvers.has(id) == has_approvers_in(waiting, id) }
-    invariant every id: Id { running_ids.has(id) == is_running_in(waiting, id) }
-    invariant every id: Id { stalled_ids.has(id) == is_stalled_in(waiting, id) }
+    invariant every id: Id { with_approvers.has(id) == has_approvers_in(unreleased, id) }
+    invariant every id: Id { running_ids.has(id) == is_running_in(unreleased, id) }
+    invariant every id: Id { stalled_ids.has(id) == is_stalled_in(unreleased, id) }
 
     id = action.id
-    if waiting.has(id) or not is_live(id, submitted, canceled) { fail Damaged { id } }
-    if not action.draft.relies_on.all(other => is_live(other, submitted, canceled)) {
+    if unreleased.has(id) or not is_given_and_not_canceled(id, submitted, canceled) {
+      fail Damaged { id }
+    }
+
+    if not action.draft.relies_on.all(
+      other => is_given_and_not_canceled(other, submitted, canceled)
+    ) {
       fail Damaged { id }
     }
 
@@ -127,35 +135,35 @@ pub fn Queue.restore<T: Owned + Copy>(saved: Saved<T>) -> Queue<T>
     if not action.approvers.is_empty() { with_approvers.add(id) }
     if action.is_running() { running_ids.add(id) }
     if action.is_stalled() { stalled_ids.add(id) }
-    waiting[id] = action
+    unreleased[id] = action
   }
 
   prove every queue: Queue<T> {
     if queue.has_all_in(saved) {
-      every _, action in waiting {
-        if action.is_running() { is_unhindered(waiting, action) }
+      every _, action in unreleased {
+        if action.is_running() { is_unhindered(unreleased, action) }
       }
     }
   } by {
-    prove every id, action in waiting { identical(queue.get(id), some(action)) }
+    prove every id, action in unreleased { identical(queue.get(id), some(action)) }
   }
 
-  check_unhindered(waiting, running_ids.keys())
+  check_unhindered(unreleased, running_ids.keys())
 
   // This step spares a long search when the queue is built.
-  prove every id, action in waiting {
+  prove every id, action in unreleased {
     if action.is_running() {
-      running_ids.keys().has(id) and is_unhindered(waiting, action)
+      running_ids.keys().has(id) and is_unhindered(unreleased, action)
     }
   }
 
-  schedule = schedule_of(waiting)
+  schedule = schedule_of(unreleased)
   prove every queue: Queue<T> {
     if queue.has_all_in(saved) { schedule.is_acyclic() }
   } by {
-    prove every id, action in waiting { identical(queue.get(id), some(action)) }
+    prove every id, action in unreleased { identical(queue.get(id), some(action)) }
     prove every a: Id, b: Id {
-      if waits_in(waiting, a, b) { waits_in(queue.actions, a, b) }
+      if waits_in(unreleased, a, b) { waits_in(queue.actions, a, b) }
     }
 
     schedules.some_of_the_links(queue.schedule, schedule)
@@ -166,7 +174,7 @@ pub fn Queue.restore<T: Owned + Copy>(saved: Saved<T>) -> Queue<T>
   if not saved.matches_checksum() { fail Altered {} }
   Queue {
     submitted,
-    actions: waiting,
+    actions: unreleased,
     canceled,
     schedule,
     by_subject,
@@ -192,41 +200,42 @@ fn count_started<T: Owned>(listed: [Action<T>]) -> Int {
   listed.count(action => action.attempts is not none)
 }
 
-// Whether an id has been given out, and hasn't been canceled.
-fn is_live(id: Id, submitted: Size, canceled: Set<Id>) -> Bool {
+// This is true of a released action's id, as well as of one that's waiting or running.
+fn is_given_and_not_canceled(id: Id, submitted: Size, canceled: Set<Id>) -> Bool {
   1 <= Int(id) <= submitted and not canceled.has(id)
 }
 
 // Fails if one of these running actions has something that should have kept it from starting.
-fn check_unhindered<T: Owned>(waiting: Map<Id, Action<T>>, running: [Id]) fails Damaged {
-  proved require every id in running { waiting.has(id) }
+fn check_unhindered<T: Owned>(unreleased: Map<Id, Action<T>>, running: [Id]) fails Damaged {
+  proved require every id in running { unreleased.has(id) }
   claim succeeds == every id in running {
-    waiting.get(id) is some(action) and is_unhindered(waiting, action)
+    unreleased.get(id) is some(action) and is_unhindered(unreleased, action)
   }
 
   for id in running {
-    action = waiting.get(id) else panic("a running action is listed")
-    if not action.objections.is_empty() or action.draft.relies_on.any(other => waiting.has(other)) {
+    action = unreleased.get(id) else panic("a running action is listed")
+    if not action.objections.is_empty()
+        or action.draft.relies_on.any(other => unreleased.has(other)) {
       fail Damaged { id }
     }
   }
 }
 
-fn schedule_of<T: Owned>(waiting: Map<Id, Action<T>>) -> Schedule {
-  claim every id: Id { result.time(id) == time_in(waiting, id) }
-  claim every a: Id, b: Id { result.waits_for(a, b) == waits_in(waiting, a, b) }
+fn schedule_of<T: Owned>(unreleased: Map<Id, Action<T>>) -> Schedule {
+  claim every id: Id { result.time(id) == time_in(unreleased, id) }
+  claim every a: Id, b: Id { result.waits_for(a, b) == waits_in(unreleased, a, b) }
 
   var schedule = Schedule.new()
-  for id, action in waiting {
+  for id, action in unreleased {
     invariant every a: Id {
-      schedule.time(a) == if _rest.has(a) { none } else { time_in(waiting, a) }
+      schedule.time(a) == if _rest.has(a) { none } else { time_in(unreleased, a) }
     }
 
     invariant every a: Id, b: Id {
-      schedule.waits_for(a, b) == (not _rest.has(a) and waits_in(waiting, a, b))
+      schedule.waits_for(a, b) == (not _rest.has(a) and waits_in(unreleased, a, b))
     }
 
-    schedule.set_prerequisites(id, action.draft.relies_on.filter(other => waiting.has(other)))
+    schedule.set_prerequisites(id, action.draft.relies_on.filter(other => unreleased.has(other)))
     schedule.set_time(id, action.ready_at())
   }
 
