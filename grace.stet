@@ -155,14 +155,16 @@ fn Queue.known(self, id: Id) -> read Action<T> {
   @actions.get(id) else panic("the action is waiting or running")
 }
 
-fn Queue.check_waiting(self, id: Id) fails Refusal {
+// Returns a waiting or running action, or else fails with what has become of it.
+fn Queue.get_or_refuse(self, id: Id) -> read Action<T> fails Refusal {
+  if @actions.get(id) is some(action) { return action }
   status = @status(id) else fail :unknown(id)
-  match status {
-    :waiting => {}
-    :running => fail :too_late_running(id)
-    :released => fail :too_late(id)
-    :canceled => fail :canceled(id)
-  }
+  if status == :canceled { fail :canceled(id) }
+  fail :too_late(id)
+}
+
+fn Queue.check_waiting(self, id: Id) fails Refusal {
+  if @get_or_refuse(id).is_running() { fail :too_late_running(id) }
 }
 
 // Refuses a link to an unknown or canceled action. Returns the actions that a draft with these

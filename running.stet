@@ -112,11 +112,6 @@ pub fn Queue.resume(edit self, id: Id) fails Refusal {
 }
 
 fn Queue.check_running(self, id: Id, attempt: Int) fails Refusal {
-  status = @status(id) else fail :unknown(id)
-  match status {
-    :waiting => fail :wrong_attempt(id)
-    :running => if attempt != @known(id).attempt_count() { fail :wrong_attempt(id) }
-    :released => fail :too_late(id)
-    :canceled => fail :canceled(id)
-  }
+  action = @get_or_refuse(id)
+  if not action.is_running() or attempt != action.attempt_count() { fail :wrong_attempt(id) }
 }
