@@ -39,7 +39,7 @@ pub fn Queue.preview_cancel(self, id: Id) -> Preview fails Refusal {
         == any earlier in taken[..done] { affects_in(@actions, earlier, subject) }
     }
 
-    subjects.extend(@known(other).draft.subjects)
+    subjects.extend(known(@actions, other).draft.subjects)
   }
 
   Preview { actions: taken, subjects: subjects.into_list() }

@@ -63,10 +63,13 @@ pub fn Queue.revise(edit self, id: Id, take draft: Draft<T>, now: Moment, may_dr
   @check_waiting(id)
   prerequisites = @check_links(draft.relies_on)
   dependents = @dependents_with_approvers(id)
-  if @known(id).revision == Size.largest() { fail :out_of_numbers }
-  if dependents.any(other => @known(other).revision == Size.largest()) { fail :out_of_numbers }
+  if known(@actions, id).revision == Size.largest() { fail :out_of_numbers }
+  if dependents.any(other => known(@actions, other).revision == Size.largest()) {
+    fail :out_of_numbers
+  }
+
   if @schedule.first_circular(id, prerequisites) is some(other) { fail :circular(other) }
-  if not may_drop { @check_keeps(@known(id).draft, draft) }
+  if not may_drop { @check_keeps(known(@actions, id).draft, draft) }
   @replace_draft(id, draft, prerequisites, now)
   @void_approvals(dependents)
 
@@ -144,7 +147,7 @@ fn Queue.replace_draft(edit self, id: Id, take draft: Draft<T>, prerequisites: [
     and @get(id) is some(action)
     and action.is_edit_of(was, old draft, now)
 
-  edit action = @actions.get(id) else panic("only a waiting action is edited")
+  edit action = known(edit @actions, id)
   @by_subject.remove_all(action.draft.subjects, id)
   @by_subject.add_all(draft.subjects, id)
   action.revise(draft, now)
@@ -176,7 +179,7 @@ fn Queue.void_approvals_of(edit self, id: Id) {
     and @get(id) is some(action)
     and action.same_but_for_next_revision(was)
 
-  edit action = @actions.get(id) else panic("only a waiting action has approvals")
+  edit action = known(edit @actions, id)
   action.void_approvals()
   @schedule.set_time(id, action.ready_at())
 }

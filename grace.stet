@@ -147,12 +147,18 @@ pub fn Queue.affecting(self, subject: Str) -> List<Id> {
   @by_subject.ids(subject)
 }
 
-// Returns an action that's known to be here. An index would leave a guard that takes claims to
-// prove, and every importer's release would have to prove them again.
-fn Queue.known(self, id: Id) -> read Action<T> {
-  proved require @actions.has(id)
+// Returns an action that's known to be among these, to read or to edit. Use this and not an index,
+// which may leave a guard that takes claims to prove. Every importer's release would then have to
+// prove those again. It isn't a method, since Queue's claims on every method couldn't cover it.
+fn known<T: Owned>(unreleased: Map<Id, Action<T>>, id: Id) -> edit Action<T> {
+  prove_has(unreleased, id)
+  unreleased.get(id) else panic("the action is waiting or running")
+}
 
-  @actions.get(id) else panic("the action is waiting or running")
+// Has each caller of `known` prove that the action is there. A function that returns a place can't
+// ask for that itself.
+fn prove_has<T: Owned>(unreleased: Map<Id, Action<T>>, id: Id) {
+  proved require unreleased.has(id)
 }
 
 // Returns a waiting or running action, or else fails with what has become of it.

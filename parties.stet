@@ -25,7 +25,7 @@ pub fn Queue.object(edit self, id: Id, party: Str, reason: Str) -> Size fails Re
   }
 
   @check_waiting(id)
-  edit action = @actions[id]
+  edit action = known(edit @actions, id)
   action.object(party, reason)
   @schedule.set_time(id, action.ready_at())
   action.objection_count
@@ -52,8 +52,8 @@ pub fn Queue.withdraw_objection(edit self, id: Id, party: Str, number: Int) -> B
   }
 
   @check_waiting(id)
-  if @known(id).objection_number(party) != number { return false }
-  edit action = @actions[id]
+  if known(@actions, id).objection_number(party) != number { return false }
+  edit action = known(edit @actions, id)
   action.withdraw_objection(party)
   @schedule.set_time(id, action.ready_at())
   true
@@ -81,7 +81,7 @@ pub fn Queue.approve(edit self, id: Id, party: Str, revision: Int, now: Moment) 
   }
 
   @check_waiting(id)
-  edit action = @actions[id]
+  edit action = known(edit @actions, id)
   action.approve(party, revision, now)
   @schedule.set_time(id, action.ready_at())
 }

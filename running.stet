@@ -35,7 +35,7 @@ pub fn Queue.start(edit self, now: Moment) -> Started? fails Refusal {
 
   Upcoming { id, at } = try @upcoming()
   if now < at { return none }
-  edit action = @actions.get(id) else panic("only a waiting action is scheduled")
+  edit action = known(edit @actions, id)
   action.start(now)
   @schedule.set_time(id, none)
   @running_ids.add(id)
@@ -82,7 +82,7 @@ pub fn Queue.report_failed(
   }
 
   @check_running(id, attempt)
-  edit action = @actions[id]
+  edit action = known(edit @actions, id)
   action.record_failure(reason, now, pause)
   @schedule.set_time(id, action.ready_at())
   @running_ids.swap_remove(id)
@@ -105,7 +105,7 @@ pub fn Queue.resume(edit self, id: Id) fails Refusal {
   }
 
   @check_waiting(id)
-  edit action = @actions[id]
+  edit action = known(edit @actions, id)
   action.resume()
   @schedule.set_time(id, action.ready_at())
   @stalled_ids.swap_remove(id)

@@ -59,7 +59,7 @@ pub fn Queue.save<T: Owned + Copy>(self) -> Saved<T> {
     invariant unreleased.size == done
     invariant every i, action in unreleased { identical(@get(ids[i]), some(action)) }
 
-    unreleased.push(@known(id))
+    unreleased.push(known(@actions, id))
   }
 
   prove every i, id in ids { unreleased[i].id == id }
@@ -213,7 +213,7 @@ fn check_unhindered<T: Owned>(unreleased: Map<Id, Action<T>>, running: [Id]) fai
   }
 
   for id in running {
-    action = unreleased.get(id) else panic("a running action is listed")
+    action = known(unreleased, id)
     if not action.objections.is_empty()
         or action.draft.relies_on.any(other => unreleased.has(other)) {
       fail Damaged { id }
