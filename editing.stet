@@ -104,10 +104,10 @@ fn Queue.dependents_with_approvers(self, id: Id) -> List<Id> {
   }
 
   // A queue that doesn't use approvers needn't pay for a walk on each edit.
-  if @with_approvers.is_empty() { return [] }
+  if @indexes.with_approvers.is_empty() { return [] }
   reached = @schedule.with_dependents(id)
   proof has_every_chain(self, reached, id)
-  reached.filter(other => other != id and @with_approvers.has(other))
+  reached.filter(other => other != id and @indexes.with_approvers.has(other))
 }
 
 // Fails with the first link or subject that an edit would drop. A link to a released action holds
@@ -148,8 +148,8 @@ fn Queue.replace_draft(edit self, id: Id, take draft: Draft<T>, prerequisites: [
     and action.is_edit_of(was, old draft, now)
 
   edit action = known(edit @actions, id)
-  @by_subject.remove_all(action.draft.subjects, id)
-  @by_subject.add_all(draft.subjects, id)
+  @indexes.by_subject.remove_all(action.draft.subjects, id)
+  @indexes.by_subject.add_all(draft.subjects, id)
   action.revise(draft, now)
   @schedule.set_prerequisites(id, prerequisites)
   @schedule.set_time(id, action.ready_at())

@@ -9,7 +9,7 @@
 pub module
 
 part submitting, editing, parties, canceling, releasing, running, saving
-part rules, proofs/edits, proofs/releases
+part indexes, rules, proofs/edits, proofs/releases
 
 must only panic explicitly
 
@@ -36,10 +36,7 @@ pub type Queue<T: Owned> {
   actions: Map<Id, Action<T>>,  // Only those that are waiting or running.
   canceled: Set<Id>,            // Any other id that has been given out was released.
   schedule: Schedule,
-  by_subject: Index<Subject>,
-  with_approvers: Set<Id>,
-  running_ids: Set<Id>,
-  stalled_ids: Set<Id>,
+  indexes: Indexes,
 }
   claim every id in @canceled { 1 <= Int(id) <= @submitted }
   claim every id, action in @actions {
@@ -62,11 +59,13 @@ pub type Queue<T: Owned> {
   claim every a: Id, b: Id { @schedule.waits_for(a, b) == waits_in(@actions, a, b) }
   // So do the indexes.
   claim every subject: Subject, id: Id {
-    @by_subject.has(subject, id) == affects_in(@actions, id, subject)
+    @indexes.by_subject.has(subject, id) == affects_in(@actions, id, subject)
   }
-  claim every id: Id { @with_approvers.has(id) == has_approvers_in(@actions, id) }
-  claim every id: Id { @running_ids.has(id) == is_running_in(@actions, id) }
-  claim every id: Id { @stalled_ids.has(id) == is_stalled_in(@actions, id) }
+  claim every id: Id {
+    @indexes.with_approvers.has(id) == has_approvers_in(@actions, id)
+  }
+  claim every id: Id { @indexes.running.has(id) == is_running_in(@actions, id) }
+  claim every id: Id { @indexes.stalled.has(id) == is_stalled_in(@actions, id) }
   // Once an action is released or canceled, it stays that way.
   claim every method {
     every id: Id {
@@ -89,10 +88,7 @@ pub fn Queue.new() -> Queue<T> {
     actions: Map(),
     canceled: Set(),
     schedule: Schedule.new(),
-    by_subject: Index.new(),
-    with_approvers: Set(),
-    running_ids: Set(),
-    stalled_ids: Set(),
+    indexes: Indexes {},
   }
 }
 
@@ -114,7 +110,7 @@ pub fn Queue.waiting(self) -> List<Id> {
   claim every id: Id { result.has(id) == (@status(id) == :waiting) }
   claim actions.is_rising(result)
 
-  @actions.keys().filter(id => not @running_ids.has(id)).sorted()
+  @actions.keys().filter(id => not @indexes.running.has(id)).sorted()
 }
 
 // Returns the actions that are running, in the order that they were submitted.
@@ -122,7 +118,7 @@ pub fn Queue.running(self) -> List<Id> {
   claim every id: Id { result.has(id) == (@status(id) == :running) }
   claim actions.is_rising(result)
 
-  @running_ids.keys().sorted()
+  @indexes.running.keys().sorted()
 }
 
 // Returns the waiting actions that are stalled, in the order that they were submitted.
@@ -133,7 +129,7 @@ pub fn Queue.stalled(self) -> List<Id> {
 
   claim actions.is_rising(result)
 
-  @stalled_ids.keys().sorted()
+  @indexes.stalled.keys().sorted()
 }
 
 // Returns the waiting and running actions that affect a subject, in the order of submission.
@@ -144,7 +140,7 @@ pub fn Queue.affecting(self, subject: Str) -> List<Id> {
 
   claim actions.is_rising(result)
 
-  @by_subject.ids(subject)
+  @indexes.by_subject.ids(subject)
 }
 
 // Returns an action that's known to be among these, to read or to edit. Use this and not an index,
@@ -209,9 +205,6 @@ fn Queue.remove(edit self, id: Id) -> Action<T> {
 
   action = @actions.swap_remove(id) else panic("the action is waiting or running")
   @schedule.remove(id)
-  @by_subject.remove_all(action.draft.subjects, id)
-  @with_approvers.swap_remove(id)
-  if action.is_running() { @running_ids.swap_remove(id) }
-  if action.is_stalled() { @stalled_ids.swap_remove(id) }
+  @indexes.remove(action)
   action
 }

@@ -38,7 +38,7 @@ pub fn Queue.start(edit self, now: Moment) -> Started? fails Refusal {
   edit action = known(edit @actions, id)
   action.start(now)
   @schedule.set_time(id, none)
-  @running_ids.add(id)
+  @indexes.running.add(id)
   Started { id, attempt: action.attempt_count() }
 }
 
@@ -85,8 +85,8 @@ pub fn Queue.report_failed(
   edit action = known(edit @actions, id)
   action.record_failure(reason, now, pause)
   @schedule.set_time(id, action.ready_at())
-  @running_ids.swap_remove(id)
-  if action.is_stalled() { @stalled_ids.add(id) }
+  @indexes.running.swap_remove(id)
+  if action.is_stalled() { @indexes.stalled.add(id) }
 }
 
 // Removes a waiting action's stall or pause, if it has one. Anything else that holds it still does.
@@ -108,7 +108,7 @@ pub fn Queue.resume(edit self, id: Id) fails Refusal {
   edit action = known(edit @actions, id)
   action.resume()
   @schedule.set_time(id, action.ready_at())
-  @stalled_ids.swap_remove(id)
+  @indexes.stalled.swap_remove(id)
 }
 
 fn Queue.check_running(self, id: Id, attempt: Int) fails Refusal {

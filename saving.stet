@@ -100,8 +100,7 @@ pub fn Queue.restore<T: Owned + Copy>(saved: Saved<T>) -> Queue<T>
     if not 1 <= Int(id) <= submitted or not canceled.add(id) { fail Damaged { id } }
   }
 
-  var unreleased = Map<Id, Action<T>>(), by_subject = Index<Subject>.new()
-  var with_approvers = Set<Id>(), running_ids = Set<Id>(), stalled_ids = Set<Id>()
+  var unreleased = Map<Id, Action<T>>(), indexes = Indexes {}
   for done, action in saved.waiting {
     invariant is_listed_as(unreleased, saved.waiting[..done])
     invariant every id, kept in unreleased {
@@ -113,12 +112,15 @@ pub fn Queue.restore<T: Owned + Copy>(saved: Saved<T>) -> Queue<T>
     }
 
     invariant every subject: Subject, id: Id {
-      by_subject.has(subject, id) == affects_in(unreleased, id, subject)
+      indexes.by_subject.has(subject, id) == affects_in(unreleased, id, subject)
     }
 
-    invariant every id: Id { with_approvers.has(id) == has_approvers_in(unreleased, id) }
-    invariant every id: Id { running_ids.has(id) == is_running_in(unreleased, id) }
-    invariant every id: Id { stalled_ids.has(id) == is_stalled_in(unreleased, id) }
+    invariant every id: Id {
+      indexes.with_approvers.has(id) == has_approvers_in(unreleased, id)
+    }
+
+    invariant every id: Id { indexes.running.has(id) == is_running_in(unreleased, id) }
+    invariant every id: Id { indexes.stalled.has(id) == is_stalled_in(unreleased, id) }
 
     id = action.id
     if unreleased.has(id) or not is_given_and_not_canceled(id, submitted, canceled) {
@@ -131,10 +133,7 @@ pub fn Queue.restore<T: Owned + Copy>(saved: Saved<T>) -> Queue<T>
       fail Damaged { id }
     }
 
-    by_subject.add_all(action.draft.subjects, id)
-    if not action.approvers.is_empty() { with_approvers.add(id) }
-    if action.is_running() { running_ids.add(id) }
-    if action.is_stalled() { stalled_ids.add(id) }
+    indexes.add(action)
     unreleased[id] = action
   }
 
@@ -148,12 +147,12 @@ pub fn Queue.restore<T: Owned + Copy>(saved: Saved<T>) -> Queue<T>
     prove every id, action in unreleased { identical(queue.get(id), some(action)) }
   }
 
-  check_unhindered(unreleased, running_ids.keys())
+  check_unhindered(unreleased, indexes.running.keys())
 
   // This step spares a long search when the queue is built.
   prove every id, action in unreleased {
     if action.is_running() {
-      running_ids.keys().has(id) and is_unhindered(unreleased, action)
+      indexes.running.keys().has(id) and is_unhindered(unreleased, action)
     }
   }
 
@@ -172,16 +171,7 @@ pub fn Queue.restore<T: Owned + Copy>(saved: Saved<T>) -> Queue<T>
   if schedule.action_on_cycle() is some(id) { fail Damaged { id } }
   if not saved.adds_up() { fail Miscounted {} }
   if not saved.matches_checksum() { fail Altered {} }
-  Queue {
-    submitted,
-    actions: unreleased,
-    canceled,
-    schedule,
-    by_subject,
-    with_approvers,
-    running_ids,
-    stalled_ids,
-  }
+  Queue { submitted, actions: unreleased, canceled, schedule, indexes }
 }
 
 // A save that has no count of releases can't be checked against one.

@@ -104,8 +104,7 @@ fn Queue.add(edit self, take action: Action<T>, prerequisites: [Id]) -> Id {
   proof schedules.new_action_can_wait(@schedule, id, prerequisites)
   @schedule.set_prerequisites(id, prerequisites)
   @schedule.set_time(id, action.ready_at())
-  @by_subject.add_all(action.draft.subjects, id)
-  if not action.approvers.is_empty() { @with_approvers.add(id) }
+  @indexes.add(action)
   @actions[id] = action
   id
 }
@@ -119,8 +118,8 @@ fn Queue.replaced_under(self, subjects: [Subject]) -> List<Id> fails Refusal {
     succeeds and @is_all_under(result, subjects)
   }
 
-  found = @by_subject.ids_under_any(subjects)
-  if found.first_where(id => @running_ids.has(id)) is some(id) { fail :too_late_running(id) }
+  found = @indexes.by_subject.ids_under_any(subjects)
+  if found.first_where(id => @indexes.running.has(id)) is some(id) { fail :too_late_running(id) }
   @schedule.all_with_dependents(found).sorted()
 }
 
