@@ -8,8 +8,8 @@
 
 pub module
 
-part submitting, editing, parties, canceling, releasing, running, saving
-part indexes, rules, proofs/edits, proofs/releases
+part submitting, editing, parties, canceling, releasing, running, saving, restoring
+part indexes, rules, proofs/edits, proofs/releases, proofs/restores
 
 must only panic explicitly
 
