@@ -6,16 +6,29 @@ import grace { Draft, Id, Queue, Started }
 const count = 200_000
 const start = Moment.epoch()
 
-// Each shape takes about a second. Work that grew with the square of count would take minutes.
+// Each run takes about a second. Work that grew with the square of count would take minutes.
 const time_limit = 30s
 
-type Shape = separate | chain | fan_out | fan_in
+// How the actions rely on each other.
+table Shape | label: Str {
+  separate  | "separate actions"
+  chain     | "a chain"
+  fan_out   | "many that rely on one"
+  fan_in    | "many that one relies on"
+}
 
 // Ways to add links by editing. The search for a cycle has to stay short in each.
-type Linking = onto_next | onto_previous | hub
+table Linking   | label: Str {
+  onto_next     | "each action to the next"
+  onto_previous | "each action to the one before"
+  onto_one      | "all the actions to one, and keep moving that one's link"
+}
 
 // The order in which an action's approvers act.
-type Order = last_to_first | first_to_last
+table Order     | label: Str {
+  last_to_first | "from the last approver to the first"
+  first_to_last | "from the first approver to the last"
+}
 
 // How the last action with approvers stops waiting.
 type Leaving = released | canceled
@@ -23,7 +36,8 @@ type Leaving = released | canceled
 // What holds an action back after its attempt fails.
 type Setback = paused | stalled
 
-data Wrong { run: Text, step: Text }
+data WrongAnswer { step: Text }
+data TooSlow { label: Text }
 
 fn relies_on(shape: Shape, number: Int) -> List<Id> {
   match shape {
@@ -42,25 +56,27 @@ fn draft(shape: Shape, number: Int) -> Draft<Int> {
   }
 }
 
-fn run(shape: Shape) {
+// Every action is submitted and edited. It's then canceled in a restored copy of the queue, and
+// released from the original.
+fn submit_edit_cancel_and_release(shape: Shape) {
   var queue = Queue<Int>.new()
   for number in 1..=count { _ = queue.submit(draft(shape, number), 1s * number, start) }
   for number in 1..=count { queue.revise(Id(number), draft(shape, number), start) }
 
   var restored = Queue.restore(queue.save()), canceled = 0
-  if restored.affecting("shared").size != count { fail Wrong { run: shape.name, step: "subjects" } }
+  if restored.affecting("shared").size != count { fail WrongAnswer { step: "subjects" } }
   for number in 1..=count {
     preview = restored.preview_cancel(Id(number))
     taken = restored.cancel(Id(number)).map(action => action.id)
-    if taken != preview.actions { fail Wrong { run: shape.name, step: "preview" } }
+    if taken != preview.actions { fail WrongAnswer { step: "preview" } }
     canceled += taken.size
   }
 
-  if canceled != count { fail Wrong { run: shape.name, step: "cancel" } }
+  if canceled != count { fail WrongAnswer { step: "cancel" } }
 
   for number in 1..=count {
     released = queue.release(start + 1s * number).map(action => action.draft.payload)
-    if released != [number] { fail Wrong { run: shape.name, step: "release" } }
+    if released != [number] { fail WrongAnswer { step: "release" } }
   }
 }
 
@@ -68,7 +84,7 @@ fn rely(edit queue: Queue<Int>, number: Int, on: Int) {
   queue.revise(Id(number), Draft { payload: number, relies_on: [Id(on)] }, start, may_drop: true)
 }
 
-fn link(linking: Linking) {
+fn link_by_editing(linking: Linking) {
   var queue = Queue<Int>.new()
   for number in 1..=count { _ = queue.submit(Draft { payload: number }, 0s, start) }
   var expected = List.filled_by(count, index => index + 1)
@@ -78,19 +94,19 @@ fn link(linking: Linking) {
       expected.reverse()
     }
     :onto_previous => for number in 2..=count { rely(edit queue, number, number - 1) }
-    :hub => {
+    :onto_one => {
       for number in 4..=count { rely(edit queue, number, 3) }
       for turn in 0..count { rely(edit queue, 3, 1 + turn % 2) }
     }
   }
 
   released = queue.release(start).map(action => action.draft.payload)
-  if released != expected { fail Wrong { run: linking.name, step: "release" } }
+  if released != expected { fail WrongAnswer { step: "release" } }
 }
 
 // One action is large in every way that it can be, and each party then makes each small call on it.
 // None of those may look at the other parties, or at the action's subjects or links.
-fn crowd(order: Order) {
+fn object_and_approve_as_many_parties(order: Order) {
   var queue = Queue<Int>.new(), parties = List.filled_by(count, index => "party {index}")
   links = List.filled_by(count, number => queue.submit(Draft { payload: number }, 1s, start))
   id = queue.submit(Draft { payload: 0, subjects: parties, relies_on: links }, 1h, start, parties)
@@ -105,7 +121,7 @@ fn crowd(order: Order) {
   for index, party in parties {
     _ = queue.withdraw_objection(id, party, numbers[index])
     if queue.get(id)?.approvals.size != count or queue.affecting(party) != [id] {
-      fail Wrong { run: order.name, step: "lookup" }
+      fail WrongAnswer { step: "lookup" }
     }
   }
 
@@ -118,9 +134,7 @@ fn crowd(order: Order) {
   }
 
   for party in parties { queue.approve(id, party, count, start) }
-  if queue.release(start).map(action => action.id) != [id] {
-    fail Wrong { run: order.name, step: "release" }
-  }
+  if queue.release(start).map(action => action.id) != [id] { fail WrongAnswer { step: "release" } }
 }
 
 // Every action is approved, and each that relies on nothing is then edited, which reaches them all.
@@ -140,7 +154,7 @@ fn void_approvals(shape: Shape) {
     action = queue.get(Id(number)) else panic("nothing has been released")
     revision = if shape == :fan_in and number == count { 1 + edits } else { 2 }
     if action.revision != revision or not action.approvals.is_empty() {
-      fail Wrong { run: shape.name, step: "approvals" }
+      fail WrongAnswer { step: "approvals" }
     }
   }
 }
@@ -160,37 +174,33 @@ fn edit_after_approvers(leaving: Leaving) {
 
 // All the actions run at once and fail, and are then retried one at a time. Listing the few that
 // are running or stalled may not look at the rest, nor cost more because there once were many.
-fn retry(setback: Setback) {
+fn retry_all(setback: Setback) {
   var queue = Queue<Int>.new()
   ids = List.filled_by(count, number => queue.submit(Draft { payload: number }, 0s, start))
   for _ in ids { _ = queue.start(start) }
-  if Queue.restore(queue.save()).running() != ids {
-    fail Wrong { run: setback.name, step: "start" }
-  }
+  if Queue.restore(queue.save()).running() != ids { fail WrongAnswer { step: "start" } }
 
   pause: Duration? = if setback == :paused { 1s } else { none }
   for id in ids { queue.report_failed(id, 1, "busy", start + 1s, pause) }
   if setback == :stalled {
-    if queue.stalled() != ids { fail Wrong { run: setback.name, step: "stall" } }
+    if queue.stalled() != ids { fail WrongAnswer { step: "stall" } }
     for id in ids { queue.resume(id) }
   }
 
   for id in ids {
     started = queue.start(start + 2s)
     if started != (Started { id, attempt: 2 }) or queue.running() != [id] or queue.stalled() != [] {
-      fail Wrong { run: setback.name, step: "retry" }
+      fail WrongAnswer { step: "retry" }
     }
 
     _ = queue.report_done(id, 2)
   }
 
-  if not ids.all(id => queue.status(id) == :released) {
-    fail Wrong { run: setback.name, step: "release" }
-  }
+  if not ids.all(id => queue.status(id) == :released) { fail WrongAnswer { step: "release" } }
 }
 
 // One action has many dependents, subjects and links. Its attempts may not look at any of them.
-fn retry_hub() {
+fn retry_one_large_action() {
   var queue = Queue<Int>.new(), subjects = List.filled_by(count, index => "subject {index}")
   links = List.filled_by(count, number => queue.submit(Draft { payload: number }, 0s, start))
   _ = queue.release(start)
@@ -207,7 +217,7 @@ fn retry_hub() {
 
   _ = queue.start(start)
   _ = queue.report_done(id, count)
-  if queue.release(start).size != count { fail Wrong { run: "retried hub", step: "release" } }
+  if queue.release(start).size != count { fail WrongAnswer { step: "release" } }
 }
 
 fn replaced(edit queue: Queue<Int>, subjects: [Text], links: [Id] = []) -> List<Id> {
@@ -222,81 +232,72 @@ fn replace_all(shape: Shape) {
   ids = List.filled_by(count, index => queue.submit(draft(shape, index + 1), 10s, start))
   for number in 1..=count {
     expected: List<Id> = if number == 1 { [] } else { [Id(count + number - 1)] }
-    if replaced(edit queue, ["t"]) != expected { fail Wrong { run: shape.name, step: "replace" } }
+    if replaced(edit queue, ["t"]) != expected { fail WrongAnswer { step: "replace" } }
   }
 
   if replaced(edit queue, ["shared"]) != ids
       or queue.waiting() != [Id(2 * count), Id(2 * count + 1)] {
-    fail Wrong { run: shape.name, step: "replace all" }
+    fail WrongAnswer { step: "replace all" }
   }
 }
 
 // One draft repeats a crowded subject, names as many others, and relies on many running actions.
-fn replace_widely() {
+fn replace_with_wide_draft() {
   var queue = Queue<Int>.new(), subjects = List<Text>.filled(count, "shared")
   for number in 1..=count { subjects.push("own {number}") }
   ids = List.filled_by(count, index => queue.submit(draft(:chain, index + 1), 10s, start))
   links = List.filled_by(count, number => queue.submit(Draft { payload: number }, 0s, start))
   for _ in links { _ = queue.start(start) }
   if replaced(edit queue, subjects, links) != ids or queue.running() != links {
-    fail Wrong { run: "wide draft", step: "replace" }
+    fail WrongAnswer { step: "replace" }
   }
 }
 
-fn check_time(run_name: Str, began: MonotonicTime) {
+// Prints how long a run takes, and fails if it's wrong or too slow.
+fn timed<E>(label: Str, run: fn() fails E) {
+  began = Clock.monotonic()
+  run() catch failure {
+    Console.print("{label}: failed")
+    fail failure
+  }
+
   elapsed = Clock.monotonic() - began
-  Console.print("{run_name}: {elapsed}")
-  if elapsed > time_limit { fail Wrong { run: run_name, step: "time" } }
+  Console.print("{label}: {elapsed}")
+  if elapsed > time_limit { fail TooSlow { label } }
 }
 
 fn main() {
   for shape in Shape.all {
-    began = Clock.monotonic()
-    run(shape)
-    check_time(shape.name, began)
-  }
-
-  for shape in Shape.all {
-    began = Clock.monotonic()
-    void_approvals(shape)
-    check_time("approved {shape.name}", began)
+    timed(
+      "Submit, edit, restore, cancel and release {shape.label}",
+      () => submit_edit_cancel_and_release(shape),
+    )
+    timed("Void the approvals of {shape.label}", () => void_approvals(shape))
+    timed("Replace actions one at a time, and then {shape.label} at once", () => replace_all(shape))
   }
 
   for leaving in Leaving.all {
-    began = Clock.monotonic()
-    edit_after_approvers(leaving)
-    check_time("approvers {leaving.name}", began)
+    timed(
+      "Edit a chain once the last action with approvers is {leaving.name}",
+      () => edit_after_approvers(leaving),
+    )
   }
 
   for linking in Linking.all {
-    began = Clock.monotonic()
-    link(linking)
-    check_time(linking.name, began)
+    timed("Link {linking.label}", () => link_by_editing(linking))
   }
 
   for order in Order.all {
-    began = Clock.monotonic()
-    crowd(order)
-    check_time(order.name, began)
+    timed(
+      "Object to one large action and approve it, {order.label}",
+      () => object_and_approve_as_many_parties(order),
+    )
   }
 
   for setback in Setback.all {
-    began = Clock.monotonic()
-    retry(setback)
-    check_time(setback.name, began)
+    timed("Retry every action after it's {setback.name}", () => retry_all(setback))
   }
 
-  for shape in Shape.all {
-    began = Clock.monotonic()
-    replace_all(shape)
-    check_time("replaced {shape.name}", began)
-  }
-
-  began = Clock.monotonic()
-  retry_hub()
-  check_time("retried hub", began)
-
-  wide_began = Clock.monotonic()
-  replace_widely()
-  check_time("wide draft", wide_began)
+  timed("Retry one large action many times", retry_one_large_action)
+  timed("Replace a chain by a draft with many subjects and links", replace_with_wide_draft)
 }
