@@ -32,7 +32,6 @@ None.
 SPEC.md and README.md give the rest.
 
 Submitting and canceling:
-- Subjects hold nothing back. A caller who wants an order says so with `relies_on`.
 - Parties and subjects are compared byte for byte.
 - An action can rely on one that was released, but not on one that's canceled or unknown.
 - A replacing submit gives a plain submit's refusal first. Then comes `:too_late_running`, for the
@@ -69,7 +68,7 @@ Saves:
 
 Ids, revisions, objections and attempts count up to 2^56, which only a made-up save can bring within reach:
 - A submit, an edit or an objection that would go past that is refused with `:out_of_numbers`, and the rest
-  of the queue works. For an edit that comes before `:circular`. An objection is refused even if it only
-  replaces a reason.
+  of the queue works. An edit needs a revision for each dependent that has approvers too, and this refusal
+  comes before `:circular`. An objection is refused even if it only replaces a reason.
 - A start is refused with `:out_of_attempts` while it's the turn of an action that has none left, so cancel
   that one, object to it or release it.

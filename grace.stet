@@ -72,7 +72,9 @@ pub type Queue<T: Owned> {
       if (old self).status(id) is :released | :canceled { @status(id) == (old self).status(id) }
     }
   }
-  // These hold for any call that's added later, too.
+  // These hold for any call that's added later, too. It would need claims of its own to show that
+  // its releases wait for the period, a pause or a resume, that it leaves objections standing, or
+  // that its edits restart the period.
   claim every pub method { @releases_none_held(old self) }
   claim every pub method { @edits_start_afresh(old self) }
   claim every pub method { @edits_reach_dependents(old self) }

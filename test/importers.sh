@@ -3,6 +3,22 @@
 # package again, for their payloads, and can fail where our own proofs pass.
 source test/importing.bash
 
+readme_block '## An example' stet | release example
+diff <("$work/example/out/main") <(readme_block '## An example' text)
+
+{
+  readme_block '## Saving a queue' stet
+  cat <<'STET'
+
+fn main() {
+  var queue = Queue<Text>.new()
+  _ = queue.submit(grace.Draft { payload: "Hello" }, 30s, Clock.now())
+  store(queue)
+  if load().save() != queue.save() { panic("the queue should be as it was") }
+}
+STET
+} | release saving
+
 release edits <<'STET'
 import local/grace { Draft, Queue }
 

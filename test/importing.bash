@@ -19,6 +19,16 @@ release() (
   out/main
 )
 
+# Prints the first block of code in this language that comes after this heading of README.md.
+readme_block() {
+  awk -v heading="$1" -v fence='```'"$2" '
+    $0 == heading { found = 1 }
+    inside && $0 == "```" { exit }
+    inside { print }
+    found && $0 == fence { inside = 1 }
+  ' "$package/README.md"
+}
+
 # Fails unless that program makes every call, so that one which is added later is tried too.
 check_makes_every_call() {
   for call in $(sed -n 's/^pub fn Queue\.\([a-z_]*\).*/\1/p' ./*.stet); do
