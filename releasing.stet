@@ -51,7 +51,7 @@ pub fn Queue.release(edit self, now: Moment) -> List<Action<T>> {
   var released = List<Action<T>>()
   loop {
     invariant (old self).can_go_in_order(released, now)
-    invariant (old self).is_in_turn(released, now)
+    invariant (old self).is_in_turn(released, now)  // `takes_its_turn` keeps this true.
     invariant @has_moved(old self, released, :released)
     decreases @actions.size
 

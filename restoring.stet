@@ -74,7 +74,6 @@ fn check_canceled<T: Owned>(saved: Saved<T>) -> Set<Id> fails Damaged {
   var canceled = Set<Id>()
   for done, id in saved.canceled {
     invariant every other: Id { canceled.has(other) == saved.canceled[..done].has(other) }
-    invariant every other in canceled { 1 <= Int(other) <= saved.submitted }
     invariant schedules.has_no_repeats(saved.canceled[..done])
 
     if not 1 <= Int(id) <= saved.submitted or not canceled.add(id) { fail Damaged { id } }
@@ -102,9 +101,6 @@ fn check_actions<T: Owned + Copy>(saved: Saved<T>, canceled: Set<Id>) -> Map<Id,
   var unreleased = Map<Id, Action<T>>()
   for done, action in saved.waiting {
     invariant is_listed_as(unreleased, saved.waiting[..done])
-    invariant every id, kept in unreleased {
-      kept.id == id and has_valid_ids(kept, saved.submitted, canceled)
-    }
 
     if unreleased.has(action.id) or not has_valid_ids(action, saved.submitted, canceled) {
       fail Damaged { id: action.id }

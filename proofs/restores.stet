@@ -31,6 +31,7 @@ proof fn own_actions_have_no_cycle<T: Owned>(
       if waits_in(unreleased, a, b) { waits_in(queue.actions, a, b) }
     }
 
+    // The queue had no cycle, and leaving out some of its links can't make one.
     schedules.some_of_the_links(queue.schedule, schedule)
   }
 }
